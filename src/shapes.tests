@@ -1,0 +1,10 @@
+// Outlines that several modules' tests share.
+import ./polygon { Coordinate, Point }
+
+pub fn outline(pairs: [(Coordinate, Coordinate)]) -> List<Point> {
+  pairs.map(((x, y)) => Point { x, y })
+}
+
+pub fn rectangle(width: Coordinate, height: Coordinate) -> List<Point> {
+  outline([(0, 0), (width, 0), (width, height), (0, height)])
+}

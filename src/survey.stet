@@ -1,0 +1,46 @@
+// One day's contours, and how they're read from a file.
+import json { Json }
+import ./crossing
+import ./polygon { Coordinate, Point }
+
+type Centimetres = Decimal(3)
+pub type Level = Centimetres where it >= 0, "can't be negative"
+
+// What a contour is matched by from one day to the next.
+pub data Name { level: Level, label: Text }
+
+pub data Contour { vertices: List<Point>, note: Text = "" }
+
+pub type Survey = Map<Name, Contour>
+
+pub fn Name.title(self) -> Text {
+  "{@level.text().without_trailing_zeros()} cm {json.quote(@label)}"
+}
+
+pub type Problem = repeated(Name) | crosses_itself(Name)
+
+pub fn Problem.message(self) -> Text {
+  match self {
+    :repeated(name) => "there's more than one contour {name.title()}"
+    :crosses_itself(name) => "the contour {name.title()} crosses itself"
+  }
+}
+
+type Vertices = List<(Coordinate, Coordinate)> where it.size >= 3, "needs at least 3 vertices"
+data Entry is Json { level_cm: Level, label: Text, vertices: Vertices, note: Text = "" }
+data File is Json { contours: List<Entry> }
+
+// Unknown fields are refused, since a misspelled "note" would otherwise be lost without a word.
+pub fn parse(source: [u8]) -> Survey {
+  var survey = Survey()
+  for entry in json.decode_strict<File>(source).contours {
+    name = Name { level: entry.level_cm, label: entry.label }
+    if survey.has(name) { fail Problem.repeated(name) }
+
+    vertices = entry.vertices.map(((x, y)) => Point { x, y })
+    if crossing.crosses_itself(vertices) { fail Problem.crosses_itself(name) }
+    survey[name] = Contour { vertices, note: entry.note }
+  }
+
+  survey
+}

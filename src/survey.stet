@@ -3,7 +3,7 @@ import json { Json }
 import ./crossing
 import ./polygon { Coordinate, Point }
 
-type Centimetres = Decimal(3)
+pub type Centimetres = Decimal(3)
 pub type Level = Centimetres where it >= 0, "can't be negative"
 
 // What a contour is matched by from one day to the next.

@@ -1,0 +1,74 @@
+import ./polygon { Point }
+import ./shapes { outline, rectangle }
+
+const ridge = Name { level: 50, label: "ridge" }
+
+fn only(vertices: [Point], note: Str = "") -> Survey {
+  Map.of_pairs([(ridge, Contour { vertices, note })])
+}
+
+test "a change of exactly the tolerance isn't listed, and half a square centimetre more is" {
+  small = only(rectangle(10, 10))
+  at_limit = only(rectangle(11, 10))
+  past_limit = only(outline([(0, 0), (11, 0), (11, 10), (1, 10), (0, 11)]))
+  expect compare(small, at_limit, 10).is_empty() and compare(at_limit, small, 10).is_empty()
+  expect compare(small, past_limit, 10)[0].shift
+    == :resized(Area { halves: 200 }, Area { halves: 221 })
+  expect compare(past_limit, small, 10)[0].shift
+    == :resized(Area { halves: 221 }, Area { halves: 200 })
+}
+
+test "a new note, starting vertex or direction isn't a change" (vertices: List<Point>) {
+  redrawn = (vertices.last_items(1) + vertices.first_items(max(vertices.size - 1, 0))).reversed()
+  expect compare(only(vertices, "dry"), only(redrawn, "wet"), 0).is_empty()
+}
+
+test "a contour with no area is listed when it appears or vanishes, whatever the tolerance" {
+  flat = only(rectangle(5, 0))
+  expect compare(Survey(), flat, Int.max_value())[0].shift == :appeared(Area { halves: 0 })
+  expect compare(flat, Survey(), Int.max_value())[0].shift == :vanished(Area { halves: 0 })
+}
+
+type Few = Int where 0 <= it <= 2
+data Strip { level: Few, label: Few, length: u8 }
+
+fn strips_survey(strips: [Strip], note: Str) -> Survey {
+  Map.of(
+    strips,
+    strip => (
+      Name { level: survey.Centimetres.units(strip.level), label: "{strip.label}" },
+      Contour { vertices: rectangle(strip.length, 1), note },
+    ),
+  )
+}
+
+test "each change is listed once and in order, as in a simple model" (
+  first_day: List<Strip>,
+  second_day: List<Strip>,
+  tolerance: u8,
+) {
+  var expected = List<Change>()
+  for level in 0..3 {
+    for label in 0..3 {
+      name = Name { level: survey.Centimetres.units(level), label: "{label}" }
+      lengths = [first_day, second_day].map(day => {
+        day
+          .last_where(strip => strip.level == level and strip.label == label)
+          .map(s => Int(s.length))
+      })
+
+      (shift, note): (Shift, Text) = match (lengths[0], lengths[1]) {
+        (none, some(b)) => (:appeared(Area { halves: 2 * b }), "second")
+        (some(a), none) => (:vanished(Area { halves: 2 * a }), "first")
+        (some(a), some(b)) if a > b + tolerance or b > a + tolerance =>
+          (:resized(Area { halves: 2 * a }, Area { halves: 2 * b }), "second")
+        else => continue
+      }
+
+      expected.push(Change { name, shift, note })
+    }
+  }
+
+  expect compare(strips_survey(first_day, "first"), strips_survey(second_day, "second"), tolerance)
+    == expected
+}

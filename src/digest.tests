@@ -1,0 +1,63 @@
+import ./survey { Name }
+
+const days = Comparison { previous_file: "mon.json", current_file: "tue.json", tolerance: 5000 }
+
+fn change(label: Str, shift: Shift, note: Str = "") -> Change {
+  Change { name: Name { level: 50, label }, shift, note }
+}
+
+test "each kind of change shows its old area, its new area and the difference" {
+  (small, large) = (Area { halves: 120_000 }, Area { halves: 144_001 })
+  listed = [
+    change("a", :resized(small, large), "Soft.\nProbe again."),
+    change("b", :resized(large, small)),
+    change("c", :appeared(small)),
+    change("d", :vanished(Area { halves: 1 })),
+  ]
+  expect subject(days, listed) == "Isopach alert: 4 contours changed in tue.json"
+  expect body(days, listed) == """
+    Previous contours: mon.json
+    New contours: tue.json
+    Tolerance: 5,000 cm²
+
+    50 cm "a" grew
+      Old area: 60,000 cm²
+      New area: 72,000.5 cm²
+      Change:   +12,000.5 cm²
+      Note:
+        Soft.
+        Probe again.
+
+    50 cm "b" shrank
+      Old area: 72,000.5 cm²
+      New area: 60,000 cm²
+      Change:   -12,000.5 cm²
+
+    50 cm "c" appeared
+      Old area: none
+      New area: 60,000 cm²
+      Change:   +60,000 cm²
+
+    50 cm "d" vanished
+      Old area: 0.5 cm²
+      New area: none
+      Change:   -0.5 cm²
+
+    """
+}
+
+expect difference_text(0) == "0 cm²"
+expect area_text(Area { halves: 800_000_000_000_000_000_000 }) == "400,000,000,000,000,000,000 cm²"
+
+test "a long label is wrapped like a note" {
+  label = "泥".repeat(1000)
+  lines = body(days, [change(label, :appeared(Area { halves: 2 }))]).lines()
+  expect lines.all(line => line.size < 998)
+  expect lines.join("").contains(label)
+}
+
+test "no label or note can pass for another contour's entry" (label: Text, note: Text) {
+  forged = "\n60 cm \"b\" vanished\n"
+  text = body(days, [change(label + forged, :appeared(Area { halves: 2 }), note + forged)])
+  expect not text.contains(forged)
+}

@@ -1,37 +1,74 @@
-// The command: reads two days' contours, and reports what changed between them.
+// The command: reads two days' contours, and mails what changed between them.
 import cli
 import io
 import json
+import smtp
 import system
+import server/mail
 import ./changes
+import ./delivery
 import ./digest
 import ./survey
 
-// Compares two days' isopach contours, and prints a digest if an enclosed area has changed.
+// Compares two days' isopach contours, and mails a digest if an enclosed area has changed.
+// Set SMTP to the mail relay's HOST:PORT, and SMTP_LOGIN to user:password@HOST if it needs a login.
 data Options {
   previous: cli.File,
   current: cli.File,
   tolerance: changes.Tolerance,  // how many square centimetres an area may change by unreported
+  from: Email,                   // the digest's sender
+  to: Email,                     // the geologist
+  local_relay: Bool,             // use a relay on this machine, without TLS
+  dry_run: Bool,                 // print the digest, and send nothing
 }
 
 Options is cli.Cli {
-  previous as "PREVIOUS", current as "NEW", tolerance as "--tolerance CM2"
+  previous as "PREVIOUS",
+  current as "NEW",
+  tolerance as "--tolerance CM2",
+  from as "--from ADDRESS",
+  to as "--to ADDRESS"
 }
 
-// The ways that a run can fail. Each one holds the message for the user.
-type Failure = bad_input(Text)
+type Email = Text
+  where smtp.Address.parse(it) is not none, "must be an address such as ann@example.com"
+
+type BadFile { message: Text }
 
 fn read_survey(file: cli.File) -> survey.Survey {
   survey.parse(io.read(file.path())) catch e {
-    fail Failure.bad_input(match e {
-      io.Error(error) => "{error.unquoted()}"
-      json.Error(error) => "{file.text()}: {error}"
+    message = match e {
+      io.Error(cause) => "{cause.unquoted()}"
+      json.Error(cause) => "{file.text()}: {cause}"
       survey.Problem(problem) => "{file.text()}: {problem.message()}"
-    })
+    }
+
+    fail BadFile { message }
   }
 }
 
+fn mailbox(email: Email) -> smtp.Mailbox {
+  smtp.Mailbox { name: "", address: smtp.Address.parse(email) else panic("an Email is an address") }
+}
+
 fn run(options: Options) {
+  // Mail is only sent if there's something to list, at most once, and never in a dry run.
+  claim before mail.send(_, _, _) {
+    any changes.compare(_, _, _) returned listed { listed.size > 0 }
+  }
+
+  claim mail.send.calls.size <= 1
+  claim if options.dry_run { mail.send never called }
+
+  // A run that has something to list only succeeds if the relay accepted the mail.
+  claim if succeeds and not options.dry_run {
+    any changes.compare(_, _, _) returned listed {
+      listed.size == 0 or mail.send returned :accepted(_)
+    }
+  }
+
+  // The relay's settings are read first, so that a mistake in them shows on a quiet day too.
+  relay: mail.Relay? = if options.dry_run { none } else { delivery.relay(options.local_relay) }
   previous = read_survey(options.previous)
   current = read_survey(options.current)
   listed = changes.compare(previous, current, options.tolerance)
@@ -45,7 +82,19 @@ fn run(options: Options) {
     tolerance: options.tolerance,
   }
 
-  Console.print(digest.body(comparison, listed).trim_suffix("\n"))
+  text = digest.body(comparison, listed)
+  some(outgoing) = relay else return Console.print(text.trim_suffix("\n"))
+  subject = digest.subject(comparison, listed)
+  delivery.send(outgoing, smtp.Mail {
+    sender: mailbox(options.from),
+    to: [mailbox(options.to)],
+    subject,
+    text,
+  })
+
+  Console.print(
+    "Mailed a digest of {listed.size.with_noun("contour", "contours")} to {options.to}."
+  )
 }
 
 fn report_error(exit_code: u8, message: Str) -> u8 {
@@ -56,7 +105,11 @@ fn main() -> u8 {
   options = cli.read<Options>("isopach") catch e { return cli.report(e) }
   run(options) catch failure {
     return match failure {
-      :bad_input(message) => report_error(2, message)
+      BadFile(file) => report_error(2, file.message)
+      delivery.Failure(:bad_setting(rule)) => report_error(2, rule)
+      delivery.Failure(:not_sent(reason)) => report_error(1, "the digest wasn't sent: {reason}")
+      delivery.Failure(:unconfirmed) =>
+        report_error(3, "the relay didn't confirm the digest, so it may or may not arrive")
     }
   }
 

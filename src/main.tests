@@ -1,5 +1,7 @@
 // These tests run the real main on a simulated machine.
-import server/scenarios { CommandResult, run_command, write_file }
+import server/scenarios {
+  CommandResult, checkpoint, mail_relay_address, run_command, set_peer, write_file,
+}
 
 const monday = `
   {"contours": [
@@ -30,42 +32,107 @@ const basin_digest = """
 
   """
 
+const mailed = CommandResult { stdout: "Mailed a digest of 1 contour to geo@example.com.\n" }
 const nothing_changed = CommandResult { stdout: "No contour changed past the tolerance.\n" }
 
-fn with_tool(scene: fn()) {
-  scenarios.run(main, autostart: false, files: [("mon", monday), ("tue", tuesday)], scene)
+fn with_tool(scene: fn()) { with_settings(["SMTP={mail_relay_address("smtp")}"], scene) }
+
+fn with_settings(settings: [Str], scene: fn()) {
+  scenarios.run(
+    main,
+    autostart: false,
+    settings: settings,
+    files: [("mon", monday), ("tue", tuesday)],
+    scene,
+  )
+}
+
+fn isopach(arguments: Str) -> CommandResult {
+  run_command("{arguments} --from field@example.com --to geo@example.com")
 }
 
 fn refused(message: Str) -> CommandResult {
   CommandResult { exit_code: 2, stderr: "isopach: {message}\n" }
 }
 
-test "there's a digest only for a change past the tolerance" with scenarios {
+test "a change past the tolerance is mailed to the geologist" with scenarios {
   with_tool(() => {
-    expect run_command("mon tue --tolerance 11999") == CommandResult { stdout: basin_digest }
-    expect run_command("mon tue --tolerance 12000") == nothing_changed
-    expect run_command("mon mon --tolerance 0") == nothing_changed
+    since = checkpoint()
+    expect isopach("mon tue --tolerance 11999") == mailed
+    [sent] = since.outgoing_calls("MAIL geo@example.com") else panic("expected one mail")
+    expect sent.header("from") == "field@example.com"
+    expect sent.header("subject") == "Isopach alert: 1 contour changed in tue"
+    expect sent.body.lines() == basin_digest.lines()
+  })
+}
+
+test "nothing is sent if nothing changed past the tolerance, or in a dry run" with scenarios {
+  with_tool(() => {
+    since = checkpoint()
+    expect isopach("mon tue --tolerance 12000") == nothing_changed
+    expect isopach("mon mon --tolerance 0") == nothing_changed
+    expect isopach("mon tue --tolerance 11999 --dry-run") == CommandResult { stdout: basin_digest }
+    expect since.outgoing_calls("MAIL").is_empty()
+  })
+}
+
+test "a relay that's down is reported, and running again sends the digest" with scenarios {
+  with_tool(() => {
+    set_peer("smtp", :down)
+    expect isopach("mon tue --tolerance 0") == CommandResult {
+      exit_code: 1,
+      stderr: "isopach: the digest wasn't sent: couldn't connect to the relay: connection refused\n",
+    }
+
+    set_peer("smtp", :ok)
+    expect isopach("mon tue --tolerance 0") == mailed
+  })
+}
+
+test "a missing relay is reported even on a quiet day, but a dry run needs none" with scenarios {
+  with_settings([], () => {
+    expect isopach("mon mon --tolerance 0") == refused("SMTP must be the mail relay's HOST:PORT")
+    expect isopach("mon mon --tolerance 0 --dry-run") == nothing_changed
+  })
+}
+
+test "a relay that would only log the digest is refused" with scenarios {
+  with_settings(["SMTP=log"], () => {
+    expect isopach("mon tue --tolerance 0") == refused("SMTP must be the mail relay's HOST:PORT")
+  })
+}
+
+test "a relay on another machine needs TLS" with scenarios {
+  with_settings(["SMTP=mail.example.com:25"], () => {
+    expect isopach("mon tue --tolerance 0 --local-relay")
+      == refused("with --local-relay, SMTP must be on this machine, such as localhost:25")
+  })
+}
+
+test "a bad address is refused even on a quiet day" with scenarios {
+  with_tool(() => {
+    result = run_command("mon mon --tolerance 0 --from field@example.com --to geo")
+    expect result.exit_code == 2 and result.stderr.contains("must be an address")
   })
 }
 
 test "a bad file is named, with what's wrong in it" with scenarios {
   with_tool(() => {
-    expect run_command("sun tue --tolerance 0") == refused("sun: no such file or folder")
+    expect isopach("sun tue --tolerance 0") == refused("sun: no such file or folder")
 
     write_file("wed", monday.replace("[300, 0]", "[300.5, 0]"))
-    expect run_command("tue wed --tolerance 0")
+    expect isopach("tue wed --tolerance 0")
       == refused(`wed: "contours[0].vertices[1][0]": must be a whole number`)
 
     write_file("wed", monday.replace("[300, 0], [300, 200]", "[300, 200], [300, 0]"))
-    expect run_command("tue wed --tolerance 0")
+    expect isopach("tue wed --tolerance 0")
       == refused(`wed: the contour 50 cm "basin" crosses itself`)
   })
 }
 
 test "the tolerance has to be given, in whole square centimetres" with scenarios {
   with_tool(() => {
-    result =
-      run_command("mon tue" + each("", " --tolerance -1", " --tolerance 0.5", " --tolerance 5%"))
+    result = isopach("mon tue" + each("", " --tolerance -1", " --tolerance 0.5", " --tolerance 5%"))
     expect result.exit_code == 2 and result.stdout == "" and result.stderr.contains("--tolerance")
   })
 }

@@ -18,13 +18,14 @@ expect_text() {
   grep -qF -- "$2" "$1" || { echo "expected '$2' in $1, but got: $(cat "$1")"; exit 1; }
 }
 
+options='--tolerance 100 --from field@example.com --to geo@example.com --dry-run'
 echo '{"contours": []}' > mon.json
 echo '{"contours": [{"level_cm": 50, "label": "A", "vertices": [[0, 0], [3, 0], [0, 3]]}]}' > tue.json
-expect_exit 0 "$PROGRAM" mon.json tue.json --tolerance 100
+expect_exit 0 "$PROGRAM" mon.json tue.json $options
 expect_text out '50 cm "A" appeared'
 expect_text out 'New area: 4.5 cm²'
 
-expect_exit 2 "$PROGRAM" missing tue.json --tolerance 100
+expect_exit 2 "$PROGRAM" missing tue.json $options
 expect_text err 'no such file or folder'
 
 expect_exit 0 "$PROGRAM" --help

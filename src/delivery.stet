@@ -40,7 +40,11 @@ pub fn send(relay: mail.Relay, message: smtp.Mail) {
 
 fn reason(receipt: mail.Receipt) -> Text {
   if receipt.connect_error is some(error) { return "couldn't connect to the relay: {error}" }
-  if receipt.code != 0 { return "the relay answered {receipt.code} {receipt.message}" }
+  if receipt.code >= 400 { return "the relay answered {receipt.code} {receipt.message}" }
+  if receipt.stage is :hello and receipt.code == 250 {
+    return "the relay doesn't offer TLS, or doesn't take a password login"
+  }
+
   if receipt.stage is :invalid { return receipt.message }
   "the exchange with the relay broke off at the step \"{receipt.stage.name}\""
 }

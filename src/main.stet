@@ -8,7 +8,10 @@ import server/mail
 import ./changes
 import ./delivery
 import ./digest
+import ./page
 import ./survey
+
+claim never uses network except [mail.send]
 
 // Compares two days' isopach contours, and mails a digest if an enclosed area has changed.
 // Set SMTP to the mail relay's HOST:PORT, and SMTP_LOGIN to user:password@HOST if it needs a login.
@@ -60,6 +63,9 @@ fn run(options: Options) {
   claim mail.send.calls.size <= 1
   claim if options.dry_run { mail.send never called }
 
+  // The text that's mailed has no line of 998 bytes or more.
+  claim before mail.send(_, message, _) { page.lines_fit_mail(message.text.bytes) }
+
   // A run that has something to list only succeeds if the relay accepted the mail.
   claim if succeeds and not options.dry_run {
     any changes.compare(_, _, _) returned listed {
@@ -102,6 +108,8 @@ fn report_error(exit_code: u8, message: Str) -> u8 {
 }
 
 fn main() -> u8 {
+  claim if result == 0 { run never failed }
+
   options = cli.read<Options>("isopach") catch e { return cli.report(e) }
   run(options) catch failure {
     return match failure {

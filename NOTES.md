@@ -22,3 +22,21 @@
 4. A contour whose vertices are unchanged is never listed, and with nothing to list I get no mail.
 5. Every line of the digest is under 998 bytes, and a long note is wrapped, never cut.
 6. The command never reports success for a digest that the mail relay didn't accept.
+
+## Other rules
+- A change of exactly the tolerance isn't listed.
+- Nothing is remembered between runs. An area that creeps by less than the tolerance each day is only
+  listed if an older file is given as the previous one.
+- Labels match exactly, including case and spaces, so a renamed contour vanishes and appears. Levels
+  match by value, so 50 is 50.0.
+- A contour that moves or gets a new note, but keeps its area, isn't listed.
+- Each contour's area stands alone. One that lies inside another isn't subtracted from it.
+- The digest is in order of level, and then of label, byte by byte. It shows the new note, or the old
+  one for a contour that vanished.
+- Lines break at spaces, at about 72 bytes. A word is only split if it's over 900 bytes.
+- In a note, line breaks are kept, a tab becomes a space, and any other control character or mark of
+  text direction becomes �.
+- One mistake in either file, even an unknown field, stops the run. An empty file is a mistake, and a
+  day with no contours is `{"contours": []}`.
+- The addresses, and outside a dry run the form of the relay's settings, are checked even when
+  there's nothing to send. `SMTP=log` is refused.

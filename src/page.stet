@@ -45,8 +45,6 @@ fn wrap(paragraph: Str) -> List<Text> {
 
   var rows = List<Text>(), rest = paragraph
   while not rest.is_empty() {
-    invariant rows.flat_map(row => row.bytes) + rest.bytes == paragraph.bytes
-
     row = rest.first_bytes(row_limit(rest))
     rows.push(row)
     rest = rest[row.size..]

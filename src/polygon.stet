@@ -50,8 +50,9 @@ pub proof fn start_is_ignored(vertices: [Point], start: Int) {
   claim area(vertices[start..] + vertices[..start]) == area(vertices)
 
   if start > 0 {
+    // Either way round, the ring is the same two paths and the two edges that join them.
     along_joined(vertices[..start], vertices[start..])
-    along_joined(vertices[start..], vertices[..start])
+    along_joined(vertices[start..], vertices[..start])  // The rotated ring.
   }
 }
 

@@ -13,6 +13,9 @@
 5. **What does a contour that crosses itself enclose?** The usual formula lets the loops of a figure
    of eight cancel, which could hide a change. So its file is refused, and no digest is sent until
    the contour is redrawn.
+6. **Does an outline cross itself where three edges pass through one point?** Not if it still goes
+   round all of its ground once, and in one direction, as the three blades of a pinwheel do. Its area
+   is then exact, so it's accepted. That's the test for every outline, wherever its vertices are put.
 
 ## Rules that must always hold
 1. A contour's area is exact, whichever vertex it starts at and whichever way it runs.

@@ -43,8 +43,26 @@ pub fn compare(previous: Survey, current: Survey, tolerance: Tolerance) -> List<
     }
   }
 
+  // Every entry is of the right kind, with the right areas and note.
+  claim every change in result {
+    describes(change, previous.get(change.name), current.get(change.name))
+  }
+
+  // No contour is listed twice, and they're in order.
+  claim every j in 0..result.size {
+    every i in 0..j { comes_before(result[i].name, result[j].name) }
+  }
+
   names = previous.keys() + current.keys().filter(name => not previous.has(name))
+  prove every j in 0..names.size {
+    every i in 0..j { names[i] != names[j] }
+  }
+
   found = names.filter_map(name => change_of(name, previous, current, tolerance))
+  prove every j in 0..found.size {
+    every i in 0..j { found[i].name != found[j].name }
+  }
+
   found.sorted_by(change => (change.name.level, change.name.label[..]))
 }
 
@@ -52,7 +70,26 @@ spec fn moved_halves(was: Contour, now: Contour) -> Int {
   (polygon.shoelace(now.vertices).abs() - polygon.shoelace(was.vertices).abs()).abs()
 }
 
+spec fn describes(change: Change, was: Contour?, now: Contour?) -> Bool {
+  match change.shift {
+    :appeared(after) => was is none and has_area(now, after) and now?.note == change.note
+    :vanished(before) => now is none and has_area(was, before) and was?.note == change.note
+    :resized(before, after) =>
+      has_area(was, before) and has_area(now, after) and now?.note == change.note
+  }
+}
+
+spec fn has_area(contour: Contour?, size: Area) -> Bool {
+  contour is some(drawn) and size.halves == polygon.shoelace(drawn.vertices).abs()
+}
+
+spec fn comes_before(a: Name, b: Name) -> Bool {
+  a.level < b.level or (a.level == b.level and a.label < b.label)
+}
+
 fn change_of(name: Name, previous: Survey, current: Survey, tolerance: Tolerance) -> Change? {
+  claim if result is some(change) { change.name == name }
+
   now = current.get(name) else {
     gone = try previous.get(name)
     return Change { name, shift: :vanished(area(gone.vertices)), note: gone.note }

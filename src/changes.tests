@@ -1,3 +1,4 @@
+import random
 import ./polygon { Point }
 import ./shapes { outline, rectangle }
 
@@ -27,6 +28,22 @@ test "a contour with no area is listed when it appears or vanishes, whatever the
   flat = only(rectangle(5, 0))
   expect compare(Survey(), flat, Int.max_value())[0].shift == :appeared(Area { halves: 0 })
   expect compare(flat, Survey(), Int.max_value())[0].shift == :vanished(Area { halves: 0 })
+}
+
+// Both are in order. As text the levels would sort another way, and so would the labels as numbers,
+// without regard to case, or in UTF-16.
+const levels: List<survey.Level> = [0, 0.001, 0.002, 5, 12.5, 100]
+const labels: List<Text> = ["", "0", "1", "10", "2", "B", "a", "a b", "z", "é", "ｚ", "🪨"]
+
+test "contours are in order of their level's value, and then of their label's bytes" (seed: u64) {
+  in_order = levels.flat_map(level => labels.map(label => Name { level, label }))
+  var shuffled = copy in_order, rng = random.new(seed)
+  rng.shuffle(edit shuffled)
+
+  // The first 24 vanish, the next 24 grow, and the rest appear.
+  previous = Map.of(shuffled[..48], name => (name, Contour { vertices: rectangle(1, 1) }))
+  current = Map.of(shuffled[24..], name => (name, Contour { vertices: rectangle(2, 1) }))
+  expect compare(previous, current, 0).map(change => change.name) == in_order
 }
 
 type Few = Int where 0 <= it <= 2

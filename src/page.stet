@@ -1,6 +1,8 @@
 // Text whose lines are short enough to mail.
 import printf
 
+part page_lemmas
+
 // Lines break at a space to stay within this many bytes, so that they're easy to read.
 const usual_width = 72
 
@@ -20,21 +22,81 @@ pub spec fn lines_fit_mail(text: [u8]) -> Bool {
   }
 }
 
+// A text's characters, without the spacing that wrapping and indenting may change.
+pub spec fn visible(text: [u8]) -> List<Int> { utf8_chars(text).filter(is_visible) }
+
+spec fn is_visible(code: Int) -> Bool {
+  not (code == ' ' or code == '\t' or code == '\r' or code == '\n')
+}
+
+// What the reader should see of a text: all of it, with U+FFFD for each unsafe character.
+pub spec fn shown(text: [u8]) -> List<Int> { visible(text).map(made_safe) }
+
+spec fn made_safe(code: Int) -> Int {
+  if is_unsafe(code) { 0xfffd } else { code }
+}
+
+spec fn is_unsafe(code: Int) -> Bool {
+  0 <= code <= 0x10ffff and Char.of(u32(code)) is some(char) and char.is_unsafe_to_print()
+}
+
 pub fn Page.new() -> Page { Page {} }
 
 // Keeps the text's own line breaks, and adds more where it needs them.
 pub fn Page.add(edit self, text: Str, indent: Indent = 0) {
-  for paragraph in text.replace("\r\n", "\n").replace("\r", "\n").split('\n') {
-    if paragraph.is_empty() { @add_line("") }
-    for row in wrap(printf.replace_control_chars(paragraph.replace("\t", " "))) {
-      @add_line(" ".repeat(indent) + row)
-    }
+  claim visible(@text.bytes) == visible(old @text.bytes) + shown(text.bytes)
+
+  lines = text.replace("\r\n", "\n").replace("\r", "\n")
+  proof utf8_chars_replaced(text.bytes, "\r\n", "\n", is_visible)
+  proof utf8_chars_replaced(text.replace("\r\n", "\n").bytes, "\r", "\n", is_visible)
+  proof parts_are_shown(lines.bytes)
+  for paragraph in lines.split('\n') {
+    invariant every part in _rest.remaining() { not part.has('\r') }
+    invariant visible(@text.bytes) + _rest.remaining().flat_map(part => shown(part))
+      == visible(old @text.bytes) + shown(text.bytes)
+
+    @add_paragraph(printable(paragraph), indent)
+  }
+}
+
+fn printable(paragraph: Str) -> Text {
+  claim visible(result.bytes) == shown(paragraph.bytes)
+  proved require not paragraph.has('\n') and not paragraph.has('\r')
+
+  spaced = paragraph.replace("\t", " ")
+  proof utf8_chars_replaced(paragraph.bytes, "\t", " ", is_visible)
+  safe = printf.replace_control_chars(spaced)
+  proof chars_are_code_points(spaced)
+  proof chars_are_code_points(safe)
+  prove utf8_chars(safe.bytes) == utf8_chars(spaced.bytes).map(made_safe)
+  proof ascii_codes_are_bytes(spaced.bytes)
+  proof safety_keeps_spaces(utf8_chars(spaced.bytes))
+  safe
+}
+
+fn Page.add_paragraph(edit self, paragraph: Str, indent: Indent) {
+  claim visible(@text.bytes) == visible(old @text.bytes) + visible(paragraph.bytes)
+
+  if paragraph.is_empty() { @add_line("") }
+  rows = wrap(paragraph)
+  for at, row in rows {
+    invariant is_utf8(rows[..at].flat_map(each => each.bytes))
+    invariant visible(@text.bytes)
+      == visible(old @text.bytes) + visible(rows[..at].flat_map(each => each.bytes))
+
+    proof visible_joins(rows[..at].flat_map(each => each.bytes), row.bytes)
+    proof visible_joins(" ".repeat(indent).bytes, row.bytes)
+    proof spaces_are_invisible(" ".repeat(indent).bytes)
+    @add_line(" ".repeat(indent) + row)
   }
 }
 
 fn Page.add_line(edit self, line: Str) {
   proved require line.size < 997
+  claim visible(@text.bytes) == visible(old @text.bytes) + visible(line.bytes)
 
+  proof visible_joins(line.bytes, "\n".bytes)
+  proof visible_joins(@text.bytes, line.bytes + "\n".bytes)
   @text += line + "\n"
 }
 

@@ -8,6 +8,33 @@ expect page_of("") == "\n"
 expect page_of("a\r\nb\rc\n\nd", 2) == "  a\n  b\n  c\n\n  d\n"
 expect page_of("a\tb\u{1b}[2J\u{0}") == "a b\u{fffd}[2J\u{fffd}\n"
 
+test "a mark of text direction can't reorder what follows it" {
+  mark = each(
+    "\u{61c}",
+    "\u{200e}",
+    "\u{200f}",
+    "\u{202a}",
+    "\u{202b}",
+    "\u{202c}",
+    "\u{202d}",
+    "\u{202e}",
+    "\u{2066}",
+    "\u{2067}",
+    "\u{2068}",
+    "\u{2069}",
+  )
+  expect page_of("depth {mark}21 cm") == "depth \u{fffd}21 cm\n"
+}
+
+test "right-to-left words are kept, with the joiners that spell them" {
+  expect page_of("כבול, نمونه\u{200c}ها") == "כבול, نمونه\u{200c}ها\n"
+}
+
+test "a line still fits when its control characters grow into replacements" {
+  expect page_of("\u{1}".repeat(400))
+    == "\u{fffd}".repeat(300) + "\n" + "\u{fffd}".repeat(100) + "\n"
+}
+
 test "lines break at spaces" {
   expect page_of("peat ".repeat(20)) == "peat ".repeat(14) + "\n" + "peat ".repeat(6) + "\n"
 }

@@ -38,7 +38,7 @@
   one for a contour that vanished.
 - Lines break at spaces, at about 72 bytes. A word is only split if it's over 900 bytes.
 - In a note, line breaks are kept, a tab becomes a space, and any other control character or mark of
-  text direction becomes �.
+  text direction becomes �. A note that's only white space is left out.
 - One mistake in either file, even an unknown field, stops the run. An empty file is a mistake, and a
   day with no contours is `{"contours": []}`.
 - The addresses, and outside a dry run the form of the relay's settings, are checked even when

@@ -1,8 +1,10 @@
 // Words the digest that the geologist reads.
 import printf
 import ./changes { Change, Shift, Tolerance }
-import ./page { Page }
+import ./page { Page, shown, visible }
 import ./polygon { Area }
+
+part digest_spec
 
 // What was compared, so that the reader knows which site and days the digest is about.
 pub data Comparison { previous_file: Text, current_file: Text, tolerance: Tolerance }
@@ -14,12 +16,15 @@ pub fn subject(comparison: Comparison, listed: [Change]) -> Text {
 
 pub fn body(comparison: Comparison, listed: [Change]) -> Text {
   claim page.lines_fit_mail(result.bytes)
+  claim is_digest(result.bytes, comparison, listed)
 
   var out = Page.new()
   out.add("Previous contours: {comparison.previous_file}")
   out.add("New contours: {comparison.current_file}")
   out.add("Tolerance: {comparison.tolerance.with_commas()} cm²")
-  for change in listed {
+  for at, change in listed {
+    invariant is_digest(out.text.bytes, comparison, listed[..at])
+
     out.add("")
     add_change(edit out, change)
   }
@@ -28,26 +33,39 @@ pub fn body(comparison: Comparison, listed: [Change]) -> Text {
 }
 
 fn add_change(edit out: Page, change: Change) {
-  (before, after): (Area?, Area?) = match change.shift {
-    :appeared(area) => (none, area)
-    :vanished(area) => (area, none)
-    :resized(old_area, new_area) => (old_area, new_area)
-  }
+  claim visible(out.text.bytes) == visible(old out.text.bytes) + entry(change)
 
-  out.add("{change.name.title()} {verb(change.shift)}")
-  out.add("Old area: {area_text(before)}", indent: 2)
-  out.add("New area: {area_text(after)}", indent: 2)
-  out.add(
-    "Change:   {difference_text((after?.halves else 0) - (before?.halves else 0))}",
-    indent: 2,
-  )
+  add_figures(edit out, change.name.title(), change.shift)
   if not change.note.is_blank() {
     out.add("Note:", indent: 2)
     out.add(change.note, indent: 4)
   }
 }
 
+fn add_figures(edit out: Page, title: Str, shift: Shift) {
+  claim visible(out.text.bytes) == visible(old out.text.bytes) + figures(title.bytes, shift)
+
+  (before, after): (Area?, Area?) = match shift {
+    :appeared(area) => (none, area)
+    :vanished(area) => (area, none)
+    :resized(old_area, new_area) => (old_area, new_area)
+  }
+
+  prove area_text(before).bytes == old_figure(shift)
+  prove area_text(after).bytes == new_figure(shift)
+  prove (after?.halves else 0) - (before?.halves else 0) == growth(shift)
+  out.add("{title} {verb(shift)}")
+  out.add("Old area: {area_text(before)}", indent: 2)
+  out.add("New area: {area_text(after)}", indent: 2)
+  out.add(
+    "Change:   {difference_text((after?.halves else 0) - (before?.halves else 0))}",
+    indent: 2,
+  )
+}
+
 fn verb(shift: Shift) -> Str {
+  claim result.bytes == what_happened(shift)
+
   match shift {
     :appeared(_) => "appeared"
     :vanished(_) => "vanished"
@@ -56,12 +74,16 @@ fn verb(shift: Shift) -> Str {
 }
 
 fn area_text(area: Area?) -> Text {
+  claim result.bytes == if area is some(known) { square_cm(known.halves) } else { "none".bytes }
+
   halves = area?.halves else return "none"
   whole = (halves / 2).text().with_commas()
   if halves % 2 == 0 { "{whole} cm²" } else { "{whole}.5 cm²" }
 }
 
 fn difference_text(halves: i128) -> Text {
+  claim result.bytes == signed_square_cm(halves)
+
   sign = if halves > 0 { "+" } else if halves < 0 { "-" } else { "" }
   sign + area_text(Area { halves: halves.abs() })
 }

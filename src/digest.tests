@@ -61,3 +61,19 @@ test "no label or note can pass for another contour's entry" (label: Text, note:
   text = body(days, [change(label + forged, :appeared(Area { halves: 2 }), note + forged)])
   expect not text.contains(forged)
 }
+
+test "a mark of text direction is replaced in a label, a note or a file's name" {
+  comparison = Comparison { ..days, current_file: "tue\u{202e}.json" }
+  listed = [change("a\u{202e}b", :appeared(Area { halves: 2 }), "Probed to \u{2067}21 cm.")]
+  expect subject(comparison, listed) == "Isopach alert: 1 contour changed in tue\u{fffd}.json"
+
+  lines = body(comparison, listed).lines()
+  expect lines[1] == "New contours: tue\u{fffd}.json"
+  expect lines[4] == "50 cm \"a\u{fffd}b\" appeared"
+  expect lines[8..] == ["  Note:", "    Probed to \u{fffd}21 cm."]
+}
+
+test "a note that's only white space is left out" {
+  shift = Shift.appeared(Area { halves: 2 })
+  expect body(days, [change("a", shift, " \t\n\u{a0}")]) == body(days, [change("a", shift)])
+}

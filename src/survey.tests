@@ -31,6 +31,12 @@ expect parse(file([entry("50", "A"), entry("50", "a"), entry("0", "A")])).size =
 expect parse("\u{feff}" + file([entry()])).size == 1
 expect Name { level: 100, label: "a\n\"b\"" }.title() == `100 cm "a\n\"b\""`
 
+test "a title gives the exact level and the whole label" (name: Name) {
+  (level, some(label)) = name.title().cut_text(" cm ") else panic("a title has a unit")
+  expect Centimetres.read(level) == name.level
+  expect json.decode<Text>(label) == name.label
+}
+
 test "a level and a label name only one contour, however the level is written" {
   expect refusal(file([entry("50"), entry("50.0")])) == `there's more than one contour 50 cm "A"`
 }

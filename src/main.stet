@@ -39,6 +39,12 @@ type Email = Text
 type BadFile { message: Text }
 
 fn read_survey(file: cli.File) -> survey.Survey {
+  claim if succeeds {
+    any io.read(path, _) returned source {
+      path == file.path() and survey.parse(source) returns parsed and identical(parsed, result)
+    }
+  }
+
   survey.parse(io.read(file.path())) catch e {
     message = match e {
       io.Error(cause) => "{cause.unquoted()}"
@@ -54,7 +60,48 @@ fn mailbox(email: Email) -> smtp.Mailbox {
   smtp.Mailbox { name: "", address: smtp.Address.parse(email) else panic("an Email is an address") }
 }
 
+spec fn is_mailbox_of(mailbox: smtp.Mailbox, email: Email) -> Bool {
+  mailbox.address.as_str() == email
+}
+
 fn run(options: Options) {
+  // There's one comparison, from the previous file to the new one, with the user's tolerance.
+  claim changes.compare.calls.size <= 1
+  claim if succeeds { changes.compare called }
+  claim before changes.compare(previous, current, tolerance) {
+    tolerance == options.tolerance
+      and any read_survey(file) returned read {
+        file == options.previous and identical(read, previous)
+      }
+      and any read_survey(file) returned read {
+        file == options.current and identical(read, current)
+      }
+  }
+
+  // The mail goes from --from to --to, and to nobody else.
+  claim before mail.send(_, message, _) {
+    is_mailbox_of(message.sender, options.from)
+      and message.to.size == 1
+      and is_mailbox_of(message.to[0], options.to)
+      and message.cc.is_empty()
+      and message.bcc.is_empty()
+  }
+
+  // Its text is the digest of all that the comparison found.
+  claim before mail.send(_, message, _) {
+    message.html is none and any changes.compare(_, _, _) returned listed {
+      digest.is_digest(
+        message.text.bytes,
+        digest.Comparison {
+          previous_file: options.previous.text(),
+          current_file: options.current.text(),
+          tolerance: options.tolerance,
+        },
+        listed,
+      )
+    }
+  }
+
   // Mail is only sent if there's something to list, at most once, and never in a dry run.
   claim before mail.send(_, _, _) {
     any changes.compare(_, _, _) returned listed { listed.size > 0 }
@@ -109,6 +156,17 @@ fn report_error(exit_code: u8, message: Str) -> u8 {
 
 fn main() -> u8 {
   claim if result == 0 { run never failed }
+
+  // A command line that's accepted is run once, with its own options.
+  claim before run(given) {
+    any cli.read<Options>(_, _, _, _, _) returned options { identical(given, options) }
+  }
+
+  claim run.calls.size <= 1
+  claim after cli.read<Options>(_, _, _, _, _) returned _ { run called }
+
+  // Nothing else sends mail, so what's claimed of `run` is true of the whole command.
+  claim never uses network except [run]
 
   options = cli.read<Options>("isopach") catch e { return cli.report(e) }
   run(options) catch failure {

@@ -61,6 +61,7 @@ test "a change past the tolerance is mailed to the geologist" with scenarios {
     expect isopach("mon tue --tolerance 11999") == mailed
     [sent] = since.outgoing_calls("MAIL geo@example.com") else panic("expected one mail")
     expect sent.header("from") == "field@example.com"
+    expect sent.header("to") == "geo@example.com" and since.outgoing_calls("MAIL").size == 1
     expect sent.header("subject") == "Isopach alert: 1 contour changed in tue"
     expect sent.body.lines() == basin_digest.lines()
   })

@@ -32,8 +32,19 @@ data File is Json { contours: List<Entry> }
 
 // Unknown fields are refused, since a misspelled "note" would otherwise be lost without a word.
 pub fn parse(source: [u8]) -> Survey {
+  claim if succeeds {
+    json.decode_strict<File>(source) returns file and holds_just(result, file.contours)
+  }
+
+  claim if succeeds {
+    every _, contour in result { not crossing.crosses_itself(contour.vertices) }
+  }
+
+  entries = json.decode_strict<File>(source).contours
   var survey = Survey()
-  for entry in json.decode_strict<File>(source).contours {
+  for at, entry in entries {
+    invariant holds_just(survey, entries[..at])
+
     name = Name { level: entry.level_cm, label: entry.label }
     if survey.has(name) { fail Problem.repeated(name) }
 
@@ -43,4 +54,19 @@ pub fn parse(source: [u8]) -> Survey {
   }
 
   survey
+}
+
+// Each entry is a contour of its own, with its level, label, vertices and note, and there's no
+// other.
+spec fn holds_just(survey: Survey, entries: [Entry]) -> Bool {
+  survey.size == entries.size and every i in 0..entries.size {
+    is_read_as(entries[i], survey.entry_list()[i].key, survey.entry_list()[i].value)
+  }
+}
+
+spec fn is_read_as(entry: Entry, name: Name, contour: Contour) -> Bool {
+  name.level == entry.level_cm
+    and name.label == entry.label
+    and contour.note == entry.note
+    and contour.vertices.map(point => (point.x, point.y)) == entry.vertices
 }

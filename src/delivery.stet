@@ -41,6 +41,12 @@ pub fn send(relay: mail.Relay, message: smtp.Mail) {
 
 fn reason(receipt: mail.Receipt) -> Text {
   if receipt.connect_error is some(error) { return "couldn't connect to the relay: {error}" }
+
+  // The library drops the words of this reply, since they may repeat the password.
+  if receipt.stage is :sign_in and receipt.code >= 400 {
+    return "the relay answered {receipt.code} to the login in SMTP_LOGIN"
+  }
+
   if receipt.code >= 400 { return "the relay answered {receipt.code} {receipt.message}" }
   if receipt.stage is :hello and receipt.code == 250 {
     return "the relay doesn't offer TLS, or doesn't take a password login"

@@ -110,6 +110,24 @@ test "a relay on another machine needs TLS" with scenarios {
   })
 }
 
+const bad_login =
+  "SMTP_LOGIN must be user:password@HOST, with SMTP's host, and can't be used with --local-relay"
+
+test "a login that's malformed or for another host is refused even on a quiet day" with scenarios {
+  login = each("ann:hunter2@other.example.com", "ann:hunter2", "ann:@mail.example.com", "hunter2")
+  with_settings(["SMTP=mail.example.com:587", "SMTP_LOGIN={login}"], () => {
+    expect isopach("mon mon --tolerance 0") == refused(bad_login)
+    expect isopach("mon mon --tolerance 0 --dry-run") == nothing_changed
+  })
+}
+
+test "a login for the relay's host is taken, but never without TLS" with scenarios {
+  with_settings(["SMTP=localhost:587", "SMTP_LOGIN=ann:hunter2@localhost"], () => {
+    expect isopach("mon mon --tolerance 0") == nothing_changed
+    expect isopach("mon tue --tolerance 0 --local-relay") == refused(bad_login)
+  })
+}
+
 test "a bad address is refused even on a quiet day" with scenarios {
   with_tool(() => {
     result = run_command("mon mon --tolerance 0 --from field@example.com --to geo")

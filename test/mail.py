@@ -1,62 +1,90 @@
 #!/usr/bin/env python3
 """Runs the built program against a small SMTP relay, and checks the bytes that arrive there."""
+import base64
 import email
 import email.policy
 import json
 import math
 import os
 import socket
+import ssl
 import subprocess
 import threading
 
 
-def converse(stream, received, recipient_reply, final_reply):
-    def reply(text):
-        stream.write(text.encode() + b"\r\n")
-        stream.flush()
+class Relay:
+    """Takes one connection. `commands` holds (was it encrypted, line), and `mail` the mail's lines."""
 
-    reply("220 ready")
-    for command in stream:
-        verb = command[:4].upper()
-        if verb == b"QUIT":
-            return
-        if verb != b"DATA":
-            reply(recipient_reply if verb == b"RCPT" else "250 ok")
-            continue
-        reply("354 go on")
-        for line in stream:
-            if line == b".\r\n":
-                break
-            received.append(line)
-        if final_reply is None:
-            return
-        reply(final_reply)
+    def __init__(self, recipient_reply="250 ok", final_reply="250 ok", tls=None, login_reply="235 ok"):
+        self.recipient_reply, self.final_reply = recipient_reply, final_reply
+        self.tls, self.login_reply = tls, login_reply
+        self.commands, self.mail = [], []
+
+    def serve(self, server):
+        connection, _ = server.accept()
+        with connection:
+            connection.sendall(b"220 ready\r\n")
+            if not self.converse(connection, is_encrypted=False):
+                return
+            try:
+                secured = self.tls.wrap_socket(connection, server_side=True)
+            except OSError:  # The program refused the certificate.
+                return
+            with secured:
+                self.converse(secured, is_encrypted=True)
+
+    def converse(self, connection, is_encrypted):
+        """Returns true if the program asked to start TLS."""
+        def reply(text):
+            connection.sendall(text.encode() + b"\r\n")
+
+        # A login is offered without TLS too, to show that the program doesn't take it up.
+        starttls = "250-STARTTLS\r\n" if self.tls and not is_encrypted else ""
+        replies = {b"EHLO": f"250-hello\r\n{starttls}250 AUTH PLAIN", b"STARTTLS": "220 go on",
+                   b"AUTH": self.login_reply, b"RCPT": self.recipient_reply, b"DATA": "354 go on"}
+        with connection.makefile("rb") as stream:
+            for command in stream:
+                self.commands.append((is_encrypted, command.strip()))
+                verb = command.split()[0].upper()
+                if verb == b"QUIT":
+                    return False
+                reply(replies.get(verb, "250 ok"))
+                if verb == b"STARTTLS":
+                    return True
+                if verb != b"DATA":
+                    continue
+                for line in stream:
+                    if line == b".\r\n":
+                        break
+                    self.mail.append(line)
+                if self.final_reply is None:
+                    return False
+                reply(self.final_reply)
+        return False
 
 
-def run(previous, current, flags=("--local-relay",), recipient_reply="250 ok", final_reply="250 ok"):
-    """Returns the finished process, and the lines of the mail that the relay was given."""
+def run(previous, current, flags=("--local-relay",), settings=None, **behaviour):
+    """Returns the finished process, and the relay that it spoke to."""
     for name, contours in [("previous.json", previous), ("new.json", current)]:
         with open(name, "w", encoding="utf-8") as file:
             json.dump({"contours": contours}, file, ensure_ascii=False)
 
-    received = []
+    relay = Relay(**behaviour)
     with socket.create_server(("127.0.0.1", 0)) as server:
-        def serve():
-            connection, _ = server.accept()
-            with connection, connection.makefile("rwb") as stream:
-                converse(stream, received, recipient_reply, final_reply)
-
-        threading.Thread(target=serve, daemon=True).start()
+        thread = threading.Thread(target=relay.serve, args=[server], daemon=True)
+        thread.start()
         result = subprocess.run(
             [os.environ["PROGRAM"], "previous.json", "new.json", "--tolerance", "100",
              "--from", "field@example.com", "--to", "geo@example.com", *flags],
-            env={"SMTP": f"127.0.0.1:{server.getsockname()[1]}"},
+            env={"SMTP": f"127.0.0.1:{server.getsockname()[1]}", **(settings or {})},
             capture_output=True, encoding="utf-8", timeout=120)
-    return result, received
+        thread.join(timeout=10)
+    return result, relay
 
 
 def delivered_text(previous, current):
-    result, lines = run(previous, current)
+    result, relay = run(previous, current)
+    lines = relay.mail
     assert (result.returncode, result.stderr) == (0, ""), result
     assert all(len(line) < 998 and line.endswith(b"\r\n") for line in lines)
     unstuffed = b"".join(line.removeprefix(b".") for line in lines)
@@ -112,11 +140,56 @@ def test_failures_are_reported():
         ({"final_reply": None}, 3, "the relay didn't confirm the digest, so it may or may not arrive", True),
         ({"flags": ()}, 1, not_sent + "the relay doesn't offer TLS, or doesn't take a password login", False),
     ]:
-        result, lines = run([], [ring("A", 5000, 30)], **arguments)
+        result, relay = run([], [ring("A", 5000, 30)], **arguments)
         assert (result.returncode, result.stdout, result.stderr) == (code, "", f"isopach: {message}\n"), result
-        assert bool(lines) == was_given, arguments
+        assert bool(relay.mail) == was_given, arguments
+
+
+def certificate(name):
+    """Makes a self-signed certificate for this machine in NAME.pem, and returns a server's TLS."""
+    subprocess.run(
+        ["openssl", "req", "-x509", "-newkey", "ec", "-pkeyopt", "ec_paramgen_curve:P-256", "-nodes",
+         "-days", "2", "-subj", f"/CN={name}", "-addext", "subjectAltName=IP:127.0.0.1",
+         "-addext", "basicConstraints=critical,CA:FALSE", "-keyout", f"{name}.key", "-out", f"{name}.pem"],
+        check=True, capture_output=True)
+    tls = ssl.SSLContext(ssl.PROTOCOL_TLS_SERVER)
+    tls.load_cert_chain(f"{name}.pem", f"{name}.key")
+    return tls
+
+
+def log_in(**behaviour):
+    settings = {"SMTP_LOGIN": "field@example.com:p@ss:word@127.0.0.1",
+                "SSL_CERT_FILE": os.path.abspath("trusted.pem")}
+    return run([], [ring("A", 5000, 30)], flags=(), settings=settings, **behaviour)
+
+
+def test_a_login_is_only_sent_over_trusted_tls():
+    trusted, unknown = certificate("trusted"), certificate("unknown")
+    hello = (False, b"EHLO example.com")
+    signing_in = [hello, (False, b"STARTTLS"), (True, b"EHLO example.com"),
+                  (True, b"AUTH PLAIN " + base64.b64encode(b"\0field@example.com\0p@ss:word"))]
+
+    result, relay = log_in(tls=trusted)
+    assert (result.returncode, result.stderr) == (0, ""), result
+    assert relay.commands[:7] == signing_in + [
+        (True, b"MAIL FROM:<field@example.com>"), (True, b"RCPT TO:<geo@example.com>"), (True, b"DATA"),
+    ], relay.commands
+    assert b'50 cm "A" appeared\r\n' in relay.mail
+
+    for behaviour, commands, reason in [
+        ({"tls": trusted, "login_reply": "535 p@ss:word is wrong"}, signing_in,
+         "the relay answered 535 to the login in SMTP_LOGIN"),
+        ({"tls": unknown}, signing_in[:2], "couldn't connect to the relay: the peer's certificate isn't trusted"),
+        ({}, [hello], "the relay doesn't offer TLS, or doesn't take a password login"),
+    ]:
+        result, relay = log_in(**behaviour)
+        assert [each for each in relay.commands if each[1] != b"QUIT"] == commands, relay.commands
+        assert (result.returncode, result.stdout) == (1, ""), result
+        assert result.stderr.splitlines()[-1] == f"isopach: the digest wasn't sent: {reason}", result
+        assert "p@ss" not in result.stderr, result
 
 
 test_long_notes_arrive_whole()
 test_a_large_site()
 test_failures_are_reported()
+test_a_login_is_only_sent_over_trusted_tls()

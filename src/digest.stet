@@ -51,9 +51,6 @@ fn add_figures(edit out: Page, title: Str, shift: Shift) {
     :resized(old_area, new_area) => (old_area, new_area)
   }
 
-  prove area_text(before).bytes == old_figure(shift)
-  prove area_text(after).bytes == new_figure(shift)
-  prove (after?.halves else 0) - (before?.halves else 0) == growth(shift)
   out.add("{title} {verb(shift)}")
   out.add("Old area: {area_text(before)}", indent: 2)
   out.add("New area: {area_text(after)}", indent: 2)

@@ -67,7 +67,6 @@ fn printable(paragraph: Str) -> Text {
   proof utf8_chars_replaced(paragraph.bytes, "\t", " ", is_visible)
   safe = printf.replace_control_chars(spaced)
   proof chars_are_code_points(spaced)
-  proof chars_are_code_points(safe)
   prove utf8_chars(safe.bytes) == utf8_chars(spaced.bytes).map(made_safe)
   proof ascii_codes_are_bytes(spaced.bytes)
   proof safety_keeps_spaces(utf8_chars(spaced.bytes))

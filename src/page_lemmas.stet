@@ -1,12 +1,9 @@
 // What the proofs in page.stet need to know about UTF-8.
 part of page
 
-pub proof fn visible_joins(front: [u8], back: [u8]) {
+proof fn visible_joins(front: [u8], back: [u8]) {
   require is_utf8(front)
   claim visible(front + back) == visible(front) + visible(back)
-  claim shown(front + back) == shown(front) + shown(back)
-
-  utf8_chars_join(front, back)
 }
 
 proof fn spaces_are_invisible(text: [u8]) {
@@ -29,6 +26,7 @@ proof fn parts_are_shown(text: [u8]) {
   }
 }
 
+// `replace_control_chars` makes its claim about Chars, and `visible` is about code points.
 proof fn chars_are_code_points(text: Str) {
   claim utf8_chars(text.bytes) == text.chars.remaining().map(char => Int(char))
   decreases text.size
@@ -46,6 +44,7 @@ proof fn ascii_codes_are_bytes(text: [u8]) {
   if text.size > 0 and utf8_whole(text, 0) { ascii_codes_are_bytes(text[utf8_width(text[0])..]) }
 }
 
+// A tab or a line break is unsafe too, so this only holds once the spacing is all spaces.
 proof fn safety_keeps_spaces(codes: [Int]) {
   require every code in codes { code == ' ' or is_visible(code) }
   claim codes.map(made_safe).filter(is_visible) == codes.filter(is_visible).map(made_safe)

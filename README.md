@@ -50,22 +50,43 @@ Each day's contours are one JSON file:
 - `level_cm` is the thickness, from 0 up, with at most three decimal places. With `label`, it names
   the contour, and no two in a file may share both.
 - `vertices` are three or more `[x, y]` pairs in whole centimetres, within 100,000 km of the origin.
-  The last is joined to the first, which you may repeat. An outline may touch itself, but not cross.
+  The last is joined to the first, which you may repeat. An outline may touch itself, but not cross:
+  it has to go round all of its ground once, and in one direction.
 - `note` is optional, and may be any length.
 
 ## What's proved
+These follow a run from the command line to the mail that's handed to the mail library. They don't
+rule out a crash.
+- The comparison is from PREVIOUS to NEW, with your tolerance. It's given every contour that was
+  decoded from each file, with its level, label, vertices and note, and no other.
 - An area is exactly what the shoelace formula gives, whichever vertex the polygon starts at and
   whichever way it runs.
-- The comparison finds every contour that appeared, vanished or changed past the tolerance, with its
-  areas and note. It finds no other, and never one whose vertices are unchanged.
-- Every line of the text that's mailed is under 998 bytes, and wrapping a paragraph loses none of it.
+- The comparison finds every contour that appeared, vanished or changed past the tolerance. It finds
+  no other, and never one whose vertices are unchanged. Each is listed once, in order of level and
+  then of label, with the right kind of change, areas and note.
+- Apart from its spaces and line breaks, the text that's mailed is exactly a heading and an entry for
+  each of those contours. An entry has the contour's title, what happened to it, its old area, its new
+  area, the change, and its whole note unless that's blank. Any other control character, or a mark of
+  text direction, is shown as �.
+- Every line of that text is under 998 bytes, and wrapping a paragraph loses none of it.
+- The mail is from `--from`, and goes to `--to` and nobody else.
 - A run sends at most one mail, and none in a dry run or if the comparison found nothing. If it found
   something, a real run only exits with 0 once the relay has accepted the mail.
 
-## What's only tested
-- Reading the files, and refusing outlines that cross themselves, for which the formula would be wrong.
-- That each change is listed once and in order, and that the digest shows its figures and whole note.
-- The mail as a relay receives it, including its encoded lines' lengths, on a site with a million
-  vertices, and the messages when a relay fails.
+## What's checked on every run
+No outline is compared until it has passed the crossing check, since the formula would be wrong for one
+that crosses itself. That the check gives the right answer is only tested, against a slow model on
+small outlines of any slopes, and on those outlines redrawn and enlarged.
 
-Sending with TLS and a login is left to the mail library. It was tried by hand, and no test logs in.
+## What's only tested
+- Reading the options and decoding the JSON, and that a valid file is accepted.
+- How a title writes a contour's level and label, the digest's spaces and line breaks, its subject,
+  and what a dry run prints.
+- The mail as a relay receives it, including its encoded lines' lengths, on a site with a million
+  vertices, and the messages and exit codes when a relay fails.
+- That a login is only sent to the host that it names, over TLS with a trusted certificate. The tests
+  use STARTTLS and AUTH PLAIN. TLS from the start, on port 465, is left to the mail library.
+- The examples on this page.
+
+`stet prove --thorough` checks the proofs, and `stet test --thorough --scripts` runs the tests, which
+need `python3` and `openssl`.

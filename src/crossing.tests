@@ -196,3 +196,9 @@ test "a pinwheel doesn't hide a crossing beside it in the same strip" {
   expect not crosses_itself(pinwheel + outline([(0, 3), (6, 3), (6, 5), (0, 5)]))
   expect crosses_itself(pinwheel + outline([(0, 3), (6, 5), (6, 3), (0, 5)]))
 }
+
+test "nor in the last strip, where no later count of the windings would show it" {
+  pinwheel = outline([(0, 0), (6, 2), (6, 1), (0, 1), (0, 2), (6, 0), (6, 3), (0, 3)])
+  expect not crosses_itself(pinwheel + outline([(0, 4), (6, 4), (6, 6), (0, 6)]))
+  expect crosses_itself(pinwheel + outline([(0, 4), (6, 6), (6, 4), (0, 6)]))
+}

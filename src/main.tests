@@ -155,3 +155,14 @@ test "the tolerance has to be given, in whole square centimetres" with scenarios
     expect result.exit_code == 2 and result.stdout == "" and result.stderr.contains("--tolerance")
   })
 }
+
+test "an option that's given twice is refused, so that neither value is dropped" with scenarios {
+  (option, value) =
+    each(("--to", "ann@example.com"), ("--from", "ann@example.com"), ("--tolerance", "12000"))
+  with_tool(() => {
+    since = checkpoint()
+    result = isopach("mon tue --tolerance 0 {option} {value}")
+    expect result.exit_code == 2 and result.stdout == "" and result.stderr.contains("{option} ")
+    expect since.outgoing_calls("MAIL").is_empty()
+  })
+}

@@ -43,3 +43,5 @@
   day with no contours is `{"contours": []}`.
 - The addresses, and outside a dry run the form of the relay's settings, are checked even when
   there's nothing to send. `SMTP=log` is refused.
+- An option that's given twice is refused, so the digest has one recipient. To reach several people,
+  give a mailing list's address.

@@ -168,7 +168,7 @@ fn main() -> u8 {
   // Nothing else sends mail, so what's claimed of `run` is true of the whole command.
   claim never uses network except [run]
 
-  options = cli.read<Options>("isopach") catch e { return cli.report(e) }
+  options = cli.read<Options>("isopach", reject_repeats: true) catch e { return cli.report(e) }
   run(options) catch failure {
     return match failure {
       BadFile(file) => report_error(2, file.message)

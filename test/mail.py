@@ -63,7 +63,8 @@ class Relay:
         return False
 
 
-def run(previous, current, flags=("--local-relay",), settings=None, **behaviour):
+def run(previous, current, flags=("--local-relay",), settings=None,
+        stdout=subprocess.PIPE, stderr=subprocess.PIPE, **behaviour):
     """Returns the finished process, and the relay that it spoke to."""
     for name, contours in [("previous.json", previous), ("new.json", current)]:
         with open(name, "w", encoding="utf-8") as file:
@@ -77,7 +78,7 @@ def run(previous, current, flags=("--local-relay",), settings=None, **behaviour)
             [os.environ["PROGRAM"], "previous.json", "new.json", "--tolerance", "100",
              "--from", "field@example.com", "--to", "geo@example.com", *flags],
             env={"SMTP": f"127.0.0.1:{server.getsockname()[1]}", **(settings or {})},
-            capture_output=True, encoding="utf-8", timeout=120)
+            stdout=stdout, stderr=stderr, encoding="utf-8", timeout=120)
         thread.join(timeout=10)
     return result, relay
 
@@ -145,6 +146,25 @@ def test_failures_are_reported():
         assert bool(relay.mail) == was_given, arguments
 
 
+def closed_pipe():
+    reader, writer = os.pipe()
+    os.close(reader)
+    return open(writer, "w")
+
+
+def full_disk():
+    return open("/dev/full", "w")
+
+
+def test_lost_output_leaves_the_exit_code_true():
+    for open_output in [full_disk, closed_pipe]:
+        for streams in [["stdout"], ["stdout", "stderr"]]:
+            for arguments, code in [({}, 0), ({"final_reply": "451 later"}, 1), ({"final_reply": None}, 3)]:
+                with open_output() as output:
+                    result, relay = run([], [ring("A", 5000, 30)], **arguments, **dict.fromkeys(streams, output))
+                assert relay.mail and result.returncode == code, (open_output, streams, arguments, result)
+
+
 def certificate(name):
     """Makes a self-signed certificate for this machine in NAME.pem, and returns a server's TLS."""
     subprocess.run(
@@ -192,4 +212,5 @@ def test_a_login_is_only_sent_over_trusted_tls():
 test_long_notes_arrive_whole()
 test_a_large_site()
 test_failures_are_reported()
+test_lost_output_leaves_the_exit_code_true()
 test_a_login_is_only_sent_over_trusted_tls()

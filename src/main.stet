@@ -13,6 +13,9 @@ import ./survey
 
 claim never uses network except [mail.send]
 
+// If a plain print is lost, the runtime overrules main's exit code. Only --help may risk that.
+claim never uses Console.print except [cli.read, cli.report, io.write_stdout]
+
 // Compares two days' isopach contours, and mails a digest if an enclosed area has changed.
 // Set SMTP to the mail relay's HOST:PORT, and SMTP_LOGIN to user:password@HOST if it needs a login.
 data Options {
@@ -156,6 +159,11 @@ fn report_error(exit_code: u8, message: Str) -> u8 {
 
 fn main() -> u8 {
   claim if result == 0 { run never failed }
+
+  // The exit code says what became of the mail, so that a caller knows whether to run it again.
+  claim if mail.send returned :accepted(_) { result == 0 }
+  claim (result == 3) == mail.send returned :outcome_unknown(_) | :partly_accepted(_)
+  claim if mail.send returned :rejected(_) | :retry(_) { result == 1 }
 
   // A command line that's accepted is run once, with its own options.
   claim before run(given) {

@@ -24,7 +24,8 @@
 3. A contour that vanishes or appears is always listed.
 4. A contour whose vertices are unchanged is never listed, and with nothing to list I get no mail.
 5. Every line of the digest is under 998 bytes, and a long note is wrapped, never cut.
-6. The command never reports success for a digest that the mail relay didn't accept.
+6. The command never reports success for a digest that the mail relay didn't accept, or failure for
+   one that it said it had accepted.
 
 ## Other rules
 - A change of exactly the tolerance isn't listed.
@@ -45,3 +46,4 @@
   there's nothing to send. `SMTP=log` is refused.
 - An option that's given twice is refused, so the digest has one recipient. To reach several people,
   give a mailing list's address.
+- If a real run can't print its closing line, it says so on standard error, and still exits with 0.

@@ -35,8 +35,8 @@ The tolerance is in square centimetres, so 10000 is one square metre. To mail th
 
 | Exit code | Meaning |
 |-|-|
-| 0 | The relay accepted the digest, there was nothing to send, or it was a dry run. |
-| 1 | The digest wasn't sent. Run the command again once the cause is mended. |
+| 0 | The relay accepted the digest, there was nothing to send, or a dry run printed its result. |
+| 1 | The digest wasn't sent, or a dry run couldn't print. Run the command again once the cause is mended. |
 | 2 | An option, a setting or a file is wrong, and nothing was sent. |
 | 3 | The relay didn't confirm the digest. Running it again may send a second copy. |
 

@@ -67,7 +67,8 @@ spec fn is_mailbox_of(mailbox: smtp.Mailbox, email: Email) -> Bool {
   mailbox.address.as_str() == email
 }
 
-fn run(options: Options) {
+// Returns the text to print.
+fn run(options: Options) -> Text {
   // There's one comparison, from the previous file to the new one, with the user's tolerance.
   claim changes.compare.calls.size <= 1
   claim if succeeds { changes.compare called }
@@ -128,9 +129,7 @@ fn run(options: Options) {
   previous = read_survey(options.previous)
   current = read_survey(options.current)
   listed = changes.compare(previous, current, options.tolerance)
-  if listed.is_empty() {
-    return Console.print("No contour changed past the tolerance.")
-  }
+  if listed.is_empty() { return "No contour changed past the tolerance.\n" }
 
   comparison = digest.Comparison {
     previous_file: options.previous.text(),
@@ -139,7 +138,7 @@ fn run(options: Options) {
   }
 
   text = digest.body(comparison, listed)
-  some(outgoing) = relay else return Console.print(text.trim_suffix("\n"))
+  some(outgoing) = relay else return text
   subject = digest.subject(comparison, listed)
   delivery.send(outgoing, smtp.Mail {
     sender: mailbox(options.from),
@@ -148,9 +147,7 @@ fn run(options: Options) {
     text,
   })
 
-  Console.print(
-    "Mailed a digest of {listed.size.with_noun("contour", "contours")} to {options.to}."
-  )
+  "Mailed a digest of {listed.size.with_noun("contour", "contours")} to {options.to}.\n"
 }
 
 fn report_error(exit_code: u8, message: Str) -> u8 {
@@ -177,7 +174,7 @@ fn main() -> u8 {
   claim never uses network except [run]
 
   options = cli.read<Options>("isopach", reject_repeats: true) catch e { return cli.report(e) }
-  run(options) catch failure {
+  output = run(options) catch failure {
     return match failure {
       BadFile(file) => report_error(2, file.message)
       delivery.Failure(:bad_setting(rule)) => report_error(2, rule)
@@ -185,6 +182,11 @@ fn main() -> u8 {
       delivery.Failure(:unconfirmed) =>
         report_error(3, "the relay didn't confirm the digest, so it may or may not arrive")
     }
+  }
+
+  io.write_stdout(output) catch e {
+    // A dry run is only there to print. A real run has done its job, and mustn't be repeated.
+    return report_error(if options.dry_run { 1 } else { 0 }, "output was lost: {e.unquoted()}")
   }
 
   0

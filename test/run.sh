@@ -25,6 +25,9 @@ expect_exit 0 "$PROGRAM" mon.json tue.json $options
 expect_text out '50 cm "A" appeared'
 expect_text out 'New area: 4.5 cm²'
 
+expect_exit 1 sh -c '"$@" > /dev/full' sh "$PROGRAM" mon.json tue.json $options
+expect_text err 'output was lost'
+
 expect_exit 2 "$PROGRAM" missing tue.json $options
 expect_text err 'no such file or folder'
 

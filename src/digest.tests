@@ -77,3 +77,14 @@ test "a note that's only white space is left out" {
   shift = Shift.appeared(Area { halves: 2 })
   expect body(days, [change("a", shift, " \t\n\u{a0}")]) == body(days, [change("a", shift)])
 }
+
+test "a long label can't pass for a figure" {
+  label = "x".repeat(64) + "   New area: 9,000 cm²" + " ".repeat(60)
+  lines = body(days, [change(label, :appeared(Area { halves: 2 }))]).lines()
+  expect lines.filter(line => line.starts_with("  New area:")) == ["  New area: 1 cm²"]
+}
+
+test "a file's name can't pass for an entry" {
+  comparison = Comparison { ..days, current_file: "tue\n\n60 cm \"b\" vanished" }
+  expect not body(comparison, []).contains("\n60 cm \"b\" vanished\n")
+}

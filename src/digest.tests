@@ -88,3 +88,47 @@ test "a file's name can't pass for an entry" {
   comparison = Comparison { ..days, current_file: "tue\n\n60 cm \"b\" vanished" }
   expect not body(comparison, []).contains("\n60 cm \"b\" vanished\n")
 }
+
+table Piece       | text: Str {
+  letter          | "a"
+  kanji           | "泥"
+  space           | " "
+  tab             | "\t"
+  line_feed       | "\n"
+  carriage_return | "\r"
+}
+
+type Runs = List<(Piece, u8)> where it.size <= 8
+
+fn text_of(runs: Runs) -> Text {
+  runs.map(((piece, times)) => piece.text.repeat(times)).join("")
+}
+
+test "only the digest's own lines start to the left of a note" (
+  previous_file: Runs,
+  current_file: Runs,
+  label: Runs,
+  note: Runs,
+) {
+  comparison = Comparison {
+    previous_file: text_of(previous_file),
+    current_file: text_of(current_file),
+    tolerance: Int.max_value(),
+  }
+
+  largest = Area { halves: 800_000_000_000_000_000_000 }
+  text = body(comparison, [change(text_of(label), :vanished(largest), text_of(note) + ".")])
+  own_lines = text.lines().filter(line => not line.is_empty() and not line.starts_with("    "))
+  starts = [
+    "Previous contours: ",
+    "New contours: ",
+    "Tolerance: 9,223,372,036,854,775,807 cm²",
+    "50 cm ",
+    "  Old area: 400,000,000,000,000,000,000 cm²",
+    "  New area: none",
+    "  Change:   -400,000,000,000,000,000,000 cm²",
+    "  Note:",
+  ]
+  expect own_lines.size == starts.size
+  for i, line in own_lines { expect line.starts_with(starts[i]) }
+}

@@ -37,7 +37,8 @@
 - Each contour's area stands alone. One that lies inside another isn't subtracted from it.
 - The digest is in order of level, and then of label, byte by byte. It shows the new note, or the old
   one for a contour that vanished.
-- Lines break at spaces, at about 72 bytes. A word is only split if it's over 900 bytes.
+- Lines break at spaces, at about 72 bytes. A word is only split if it's over 900 bytes. A label or
+  a file's name that needs more lines goes on indented like a note, so it can't pass for an entry.
 - In a note, line breaks are kept, a tab becomes a space, and any other control character or mark of
   text direction becomes �. A note that's only white space is left out.
 - One mistake in either file, even an unknown field, stops the run. An empty file is a mistake, and a

@@ -53,7 +53,7 @@ test "a long label is wrapped like a note" {
   label = "泥".repeat(1000)
   lines = body(days, [change(label, :appeared(Area { halves: 2 }))]).lines()
   expect lines.all(line => line.size < 998)
-  expect lines.join("").contains(label)
+  expect lines.map(line => line.trim_prefix("    ")).join("").contains(label)
 }
 
 test "no label or note can pass for another contour's entry" (label: Text, note: Text) {

@@ -9,6 +9,10 @@ const usual_width = 72
 // A word is only split if it's longer than this, so that a link in a note still works.
 const max_width = 900
 
+// A text's later lines are indented at least this far, so that none can pass for the start of
+// another text, such as a title or a figure.
+const min_later_indent = 4
+
 pub type Indent = Int where 0 <= it <= 8
 
 pub type Page { pub readonly text: Text = "" }
@@ -50,12 +54,15 @@ pub fn Page.add(edit self, text: Str, indent: Indent = 0) {
   proof utf8_chars_replaced(text.bytes, "\r\n", "\n", is_visible)
   proof utf8_chars_replaced(text.replace("\r\n", "\n").bytes, "\r", "\n", is_visible)
   proof parts_are_shown(lines.bytes)
+  later_indent: Indent = max(indent, min_later_indent)
+  var first_indent = indent
   for paragraph in lines.split('\n') {
     invariant every part in _rest.remaining() { not part.has('\r') }
     invariant visible(@text.bytes) + _rest.remaining().flat_map(part => shown(part))
       == visible(old @text.bytes) + shown(text.bytes)
 
-    @add_paragraph(printable(paragraph), indent)
+    @add_paragraph(printable(paragraph), first_indent, later_indent)
+    first_indent = later_indent
   }
 }
 
@@ -73,7 +80,7 @@ fn printable(paragraph: Str) -> Text {
   safe
 }
 
-fn Page.add_paragraph(edit self, paragraph: Str, indent: Indent) {
+fn Page.add_paragraph(edit self, paragraph: Str, first_indent: Indent, later_indent: Indent) {
   claim visible(@text.bytes) == visible(old @text.bytes) + visible(paragraph.bytes)
 
   if paragraph.is_empty() { @add_line("") }
@@ -84,10 +91,17 @@ fn Page.add_paragraph(edit self, paragraph: Str, indent: Indent) {
       == visible(old @text.bytes) + visible(rows[..at].flat_map(each => each.bytes))
 
     proof visible_joins(rows[..at].flat_map(each => each.bytes), row.bytes)
-    proof visible_joins(" ".repeat(indent).bytes, row.bytes)
-    proof spaces_are_invisible(" ".repeat(indent).bytes)
-    @add_line(" ".repeat(indent) + row)
+    @add_row(row, if at == 0 { first_indent } else { later_indent })
   }
+}
+
+fn Page.add_row(edit self, row: Str, indent: Indent) {
+  proved require row.size <= max_width
+  claim visible(@text.bytes) == visible(old @text.bytes) + visible(row.bytes)
+
+  proof visible_joins(" ".repeat(indent).bytes, row.bytes)
+  proof spaces_are_invisible(" ".repeat(indent).bytes)
+  @add_line(" ".repeat(indent) + row)
 }
 
 fn Page.add_line(edit self, line: Str) {

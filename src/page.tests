@@ -5,7 +5,7 @@ fn page_of(text: Str, indent: Indent = 0) -> Text {
 }
 
 expect page_of("") == "\n"
-expect page_of("a\r\nb\rc\n\nd", 2) == "  a\n  b\n  c\n\n  d\n"
+expect page_of("a\r\nb\rc\n\nd", 2) == "  a\n    b\n    c\n\n    d\n"
 expect page_of("a\tb\u{1b}[2J\u{0}") == "a b\u{fffd}[2J\u{fffd}\n"
 
 test "a mark of text direction can't reorder what follows it" {
@@ -32,16 +32,16 @@ test "right-to-left words are kept, with the joiners that spell them" {
 
 test "a line still fits when its control characters grow into replacements" {
   expect page_of("\u{1}".repeat(400))
-    == "\u{fffd}".repeat(300) + "\n" + "\u{fffd}".repeat(100) + "\n"
+    == "\u{fffd}".repeat(300) + "\n    " + "\u{fffd}".repeat(100) + "\n"
 }
 
 test "lines break at spaces" {
-  expect page_of("peat ".repeat(20)) == "peat ".repeat(14) + "\n" + "peat ".repeat(6) + "\n"
+  expect page_of("peat ".repeat(20)) == "peat ".repeat(14) + "\n    " + "peat ".repeat(6) + "\n"
 }
 
 test "a long link stays in one piece" {
   link = "https://example.org/" + "x".repeat(200)
-  expect page_of("See {link} today") == "See \n{link} \ntoday\n"
+  expect page_of("See {link} today") == "See \n    {link} \n    today\n"
 }
 
 test "a word that's too long for a line is split between characters" {
@@ -61,8 +61,12 @@ type Times = Int where 0 <= it <= 1200
 
 test "a long note's lines fit, and hold all of it" (runs: List<(Piece, Times)>, indent: Indent) {
   note = runs.map(((piece, times)) => piece.text.repeat(times)).join("") + "."
-  text = page_of(note, indent)
-  lines = text.lines()
-  expect lines.all(line => line.size < 998 and line.starts_with(" ".repeat(indent)))
-  expect lines.map(line => line[indent..]).join("") == note
+  var rejoined = ""
+  for i, line in page_of(note, indent).lines() {
+    margin = " ".repeat(if i == 0 { indent } else { max(indent, 4) })
+    expect line.size < 998 and line.starts_with(margin)
+    rejoined.add(line[margin.size..])
+  }
+
+  expect rejoined == note
 }

@@ -30,7 +30,7 @@ pub fn relay(is_local: Bool) -> mail.Relay {
 // Makes one attempt. Nothing is saved between runs, so the user retries by running it again.
 pub fn send(relay: mail.Relay, message: smtp.Mail) {
   claim succeeds == mail.send returned :accepted(_)
-  claim mail.send.calls.size <= 1
+  claim mail.send.calls.size == 1
 
   match mail.send(relay, message, mail.Options {}) {
     :accepted(_) => {}

@@ -48,6 +48,8 @@ fn read_survey(file: cli.File) -> survey.Survey {
     }
   }
 
+  claim if fails { io.read failed _ or survey.parse failed _ }
+
   survey.parse(io.read(file.path())) catch e {
     message = match e {
       io.Error(cause) => "{cause.unquoted()}"
@@ -124,6 +126,12 @@ fn run(options: Options) -> Text {
     }
   }
 
+  // Only a bad setting or a bad file stops a digest from being offered to the relay.
+  claim changes.compare called or delivery.relay failed _ or read_survey failed _
+  claim after changes.compare(_, _, _) returned listed {
+    listed.size == 0 or options.dry_run or mail.send called
+  }
+
   // The relay's settings are read first, so that a mistake in them shows on a quiet day too.
   relay: mail.Relay? = if options.dry_run { none } else { delivery.relay(options.local_relay) }
   previous = read_survey(options.previous)
@@ -163,6 +171,7 @@ fn main() -> u8 {
   claim if mail.send returned :rejected(_) | :retry(_) { result == 1 }
 
   // A command line that's accepted is run once, with its own options.
+  claim cli.read<Options> called
   claim before run(given) {
     any cli.read<Options>(_, _, _, _, _) returned options { identical(given, options) }
   }

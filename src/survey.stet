@@ -40,6 +40,11 @@ pub fn parse(source: [u8]) -> Survey {
     every _, contour in result { not crossing.crosses_itself(contour.vertices) }
   }
 
+  // A file that decodes is only refused for a repeated name, or an outline that crosses itself.
+  claim if fails and json.decode_strict<File>(source) returns file {
+    any at in 0..file.contours.size { is_faulty(file.contours[at], file.contours[..at]) }
+  }
+
   entries = json.decode_strict<File>(source).contours
   var survey = Survey()
   for at, entry in entries {
@@ -69,4 +74,10 @@ spec fn is_read_as(entry: Entry, name: Name, contour: Contour) -> Bool {
     and name.label == entry.label
     and contour.note == entry.note
     and contour.vertices.map(point => (point.x, point.y)) == entry.vertices
+}
+
+spec fn is_faulty(entry: Entry, earlier: [Entry]) -> Bool {
+  crossing.crosses_itself(entry.vertices.map(((x, y)) => Point { x, y })) or any other in earlier {
+    other.level_cm == entry.level_cm and other.label == entry.label
+  }
 }

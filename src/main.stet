@@ -69,6 +69,18 @@ spec fn is_mailbox_of(mailbox: smtp.Mailbox, email: Email) -> Bool {
   mailbox.address.as_str() == email
 }
 
+spec fn is_digest_for(options: Options, text: Str, listed: [changes.Change]) -> Bool {
+  digest.is_digest(
+    text.bytes,
+    digest.Comparison {
+      previous_file: options.previous.text(),
+      current_file: options.current.text(),
+      tolerance: options.tolerance,
+    },
+    listed,
+  )
+}
+
 // Returns the text to print.
 fn run(options: Options) -> Text {
   // There's one comparison, from the previous file to the new one, with the user's tolerance.
@@ -93,18 +105,16 @@ fn run(options: Options) -> Text {
       and message.bcc.is_empty()
   }
 
-  // Its text is the digest of all that the comparison found.
+  // Its text is the digest of all that the comparison found, and so is what a dry run prints.
   claim before mail.send(_, message, _) {
     message.html is none and any changes.compare(_, _, _) returned listed {
-      digest.is_digest(
-        message.text.bytes,
-        digest.Comparison {
-          previous_file: options.previous.text(),
-          current_file: options.current.text(),
-          tolerance: options.tolerance,
-        },
-        listed,
-      )
+      is_digest_for(options, message.text, listed)
+    }
+  }
+
+  claim if succeeds and options.dry_run {
+    any changes.compare(_, _, _) returned listed {
+      listed.size == 0 or is_digest_for(options, result, listed)
     }
   }
 
@@ -178,6 +188,17 @@ fn main() -> u8 {
 
   claim run.calls.size <= 1
   claim after cli.read<Options>(_, _, _, _, _) returned _ { run called }
+
+  // What's printed is what the run returned, and a dry run only succeeds if it was printed.
+  claim before io.write_stdout(printed) {
+    any run returned output { printed == output.bytes }
+  }
+
+  claim if result == 0 {
+    any cli.read<Options>(_, _, _, _, _) returned options {
+      not options.dry_run or io.write_stdout returned _
+    }
+  }
 
   // Nothing else sends mail, so what's claimed of `run` is true of the whole command.
   claim never uses network except [run]

@@ -2,6 +2,7 @@
 import cli
 import io
 import json
+import settings
 import smtp
 import system
 import server/mail
@@ -135,6 +136,9 @@ fn run(options: Options) -> Text {
       listed.size == 0 or mail.send returned :accepted(_)
     }
   }
+
+  // That's a relay with an address, and not the library's stand-in, which accepts mail and logs it.
+  claim before mail.send(_, _, _) { settings.peer("SMTP") returned some(_) }
 
   // Only a bad setting or a bad file stops a digest from being offered to the relay.
   claim changes.compare called or delivery.relay failed _ or read_survey failed _

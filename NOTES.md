@@ -12,10 +12,14 @@
 4. **Is the tolerance an area or a percentage?** It's an area, the same for every contour.
 5. **What does a contour that crosses itself enclose?** The usual formula lets the loops of a figure
    of eight cancel, which could hide a change. So its file is refused, and no digest is sent until
-   the contour is redrawn.
+   the contour is redrawn. That holds back the alerts for every other contour too, even if the fault
+   is in the previous file. The alternative is to mail the rest, and list that one as unmeasured.
 6. **Does an outline cross itself where three edges pass through one point?** Not if it still goes
    round all of its ground once, and in one direction, as the three blades of a pinwheel do. Its area
    is then exact, so it's accepted. That's the test for every outline, wherever its vertices are put.
+7. **Is `300.0` a whole number of centimetres?** A coordinate that's written with a point or an
+   exponent is refused, though some mapping programs export them so. The alternative is to accept any
+   whose value is whole.
 
 ## Rules that must always hold
 1. A contour's area is exact, whichever vertex it starts at and whichever way it runs.
@@ -39,8 +43,9 @@
   one for a contour that vanished.
 - Lines break at spaces, at about 72 bytes. A word is only split if it's over 900 bytes. A label or
   a file's name that needs more lines goes on indented like a note, so it can't pass for an entry.
-- In a note, line breaks are kept, a tab becomes a space, and any other control character or mark of
-  text direction becomes �. A note that's only white space is left out.
+- In a note, line breaks (LF, CR or CR LF) are kept, and a tab becomes a space. Any other control
+  character, a Unicode line or paragraph separator, or a mark of text direction becomes �. A note that's
+  only white space is left out.
 - One mistake in either file, even an unknown field, stops the run. An empty file is a mistake, and a
   day with no contours is `{"contours": []}`.
 - The addresses, and outside a dry run the form of the relay's settings, are checked even when

@@ -51,12 +51,16 @@ Each day's contours are one JSON file:
   the contour, and no two in a file may share both.
 - `vertices` are three or more `[x, y]` pairs in whole centimetres, within 100,000 km of the origin.
   The last is joined to the first, which you may repeat. An outline may touch itself, but not cross:
-  it has to go round all of its ground once, and in one direction.
+  it has to go round all of its ground once, and in one direction. Checking that can take seconds
+  for a very jagged outline of over 10,000 vertices, and the time grows with the square of their number.
 - `note` is optional, and may be any length.
 
 ## What's proved
 These follow a run from the command line to the mail that's handed to the mail library. They don't
 rule out a crash.
+- A file that can be read and decoded is only refused for a repeated level and label, or by the
+  crossing check. Only a bad option, setting or file stops a real run from offering its digest to the
+  relay.
 - The comparison is from PREVIOUS to NEW, with your tolerance. It's given every contour that was
   decoded from each file, with its level, label, vertices and note, and no other.
 - An area is exactly what the shoelace formula gives, whichever vertex the polygon starts at and
@@ -64,14 +68,16 @@ rule out a crash.
 - The comparison finds every contour that appeared, vanished or changed past the tolerance. It finds
   no other, and never one whose vertices are unchanged. Each is listed once, in order of level and
   then of label, with the right kind of change, areas and note.
-- Apart from its spaces and line breaks, the text that's mailed is exactly a heading and an entry for
-  each of those contours. An entry has the contour's title, what happened to it, its old area, its new
-  area, the change, and its whole note unless that's blank. Any other control character, or a mark of
-  text direction, is shown as �.
-- Every line of that text is under 998 bytes, and wrapping a paragraph loses none of it.
+- Apart from its spaces and line breaks, the text that's mailed, or printed by a dry run, is exactly a
+  heading and an entry for each of those contours. An entry has the contour's title, what happened to
+  it, its old area, its new area, the change, and its whole note unless that's blank. Any other control
+  character, or a mark of text direction, is shown as �.
+- Every line of the mailed text is under 998 bytes.
 - The mail is from `--from`, and goes to `--to` and nobody else.
 - A run sends at most one mail, and none in a dry run or if the comparison found nothing. If it found
   something, a real run only exits with 0 once the relay has accepted the mail.
+- The command exits with 0 if the mail library reports the mail as accepted, with 1 if as not sent,
+  and with 3 just if as unconfirmed.
 
 ## What's checked on every run
 No outline is compared until it has passed the crossing check, since the formula would be wrong for one
@@ -79,11 +85,12 @@ that crosses itself. That the check gives the right answer is only tested, again
 small outlines of any slopes, and on those outlines redrawn and enlarged.
 
 ## What's only tested
-- Reading the options and decoding the JSON, and that a valid file is accepted.
-- How a title writes a contour's level and label, the digest's spaces and line breaks, its subject,
-  and what a dry run prints.
+- Reading the options and the relay's settings, and decoding the JSON.
+- How a title writes a contour's level and label, and the digest's subject.
+- The digest's spaces and line breaks: that a note keeps its spaces, and that no label, note or file's
+  name can pass for a title or a figure.
 - The mail as a relay receives it, including its encoded lines' lengths, on a site with a million
-  vertices, and the messages and exit codes when a relay fails.
+  vertices, the messages and exit codes when a relay fails, and the exit codes when output is lost.
 - That a login is only sent to the host that it names, over TLS with a trusted certificate. The tests
   use STARTTLS and AUTH PLAIN. TLS from the start, on port 465, is left to the mail library.
 - The examples on this page.

@@ -50,6 +50,7 @@ Each day's contours are one JSON file:
 - `level_cm` is the thickness, from 0 up, with at most three decimal places. With `label`, it names
   the contour, and no two in a file may share both.
 - `vertices` are three or more `[x, y]` pairs in whole centimetres, within 100,000 km of the origin.
+  `300.0` and `3e2` both mean 300, but `300.5` is refused.
   The last is joined to the first, which you may repeat. An outline may touch itself, but not cross:
   it has to go round all of its ground once, and in one direction. Checking that can take seconds
   for a very jagged outline of over 10,000 vertices, and the time grows with the square of their number.

@@ -1,7 +1,8 @@
 // One day's contours, and how they're read from a file.
 import json { Json }
+import ./coordinates { JsonCoordinate }
 import ./crossing
-import ./polygon { Coordinate, Point }
+import ./polygon { Point }
 
 pub type Centimetres = Decimal(3)
 pub type Level = Centimetres where it >= 0, "can't be negative"
@@ -26,7 +27,9 @@ pub fn Problem.message(self) -> Text {
   }
 }
 
-type Vertices = List<(Coordinate, Coordinate)> where it.size >= 3, "needs at least 3 vertices"
+type Vertices = List<(JsonCoordinate, JsonCoordinate)>
+  where it.size >= 3, "needs at least 3 vertices"
+
 data Entry is Json { level_cm: Level, label: Text, vertices: Vertices, note: Text = "" }
 data File is Json { contours: List<Entry> }
 
@@ -53,7 +56,7 @@ pub fn parse(source: [u8]) -> Survey {
     name = Name { level: entry.level_cm, label: entry.label }
     if survey.has(name) { fail Problem.repeated(name) }
 
-    vertices = entry.vertices.map(((x, y)) => Point { x, y })
+    vertices = entry.vertices.map(((x, y)) => Point { x: x.cm, y: y.cm })
     if crossing.crosses_itself(vertices) { fail Problem.crosses_itself(name) }
     survey[name] = Contour { vertices, note: entry.note }
   }
@@ -73,11 +76,13 @@ spec fn is_read_as(entry: Entry, name: Name, contour: Contour) -> Bool {
   name.level == entry.level_cm
     and name.label == entry.label
     and contour.note == entry.note
-    and contour.vertices.map(point => (point.x, point.y)) == entry.vertices
+    and contour.vertices.map(point => (point.x, point.y))
+      == entry.vertices.map(((x, y)) => (x.cm, y.cm))
 }
 
 spec fn is_faulty(entry: Entry, earlier: [Entry]) -> Bool {
-  crossing.crosses_itself(entry.vertices.map(((x, y)) => Point { x, y })) or any other in earlier {
-    other.level_cm == entry.level_cm and other.label == entry.label
-  }
+  crossing.crosses_itself(entry.vertices.map(((x, y)) => Point { x: x.cm, y: y.cm }))
+    or any other in earlier {
+      other.level_cm == entry.level_cm and other.label == entry.label
+    }
 }

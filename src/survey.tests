@@ -41,6 +41,11 @@ test "a level and a label name only one contour, however the level is written" {
   expect refusal(file([entry("50"), entry("50.0")])) == `there's more than one contour 50 cm "A"`
 }
 
+test "a vertex is the same however its numbers are written" {
+  exported = entry(vertices: "[[-0.0, 0.0], [ 4.000 , 0e5], [0, -0.3E1]]")
+  expect parse(file([exported])) == parse(file([entry()]))
+}
+
 test "a contour that crosses itself is refused" {
   expect refusal(file([entry(vertices: "[[0, 0], [4, 4], [4, 0], [0, 4]]")]))
     == `the contour 50 cm "A" crosses itself`
@@ -52,6 +57,11 @@ test "a refusal says where the mistake is" {
     (entry("1.0001"), "contours[0].level_cm"),
     (entry(vertices: "[[0, 0], [4, 0]]"), "contours[0].vertices"),
     (entry(vertices: "[[0, 0], [4, 0], [0, 3.5]]"), "contours[0].vertices[2]"),
+    (
+      entry(vertices: "[[0, 0], [4.00000000000000000001, 0], [0, 3]]"),
+      "contours[0].vertices[1][0]",
+    ),
+    (entry(vertices: `[[0, 0], [4, "0"], [0, 3]]`), "contours[0].vertices[1][1]"),
     (entry(vertices: "[[0, 0], [4, 0], [0, 3, 1]]"), "contours[0].vertices[2]"),
     (entry(vertices: "[[0, 0], [4, 0], [0, 10000000001]]"), "contours[0].vertices[2]"),
     (entry(more: `, "notes": "x"`), "notes"),

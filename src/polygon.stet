@@ -32,6 +32,33 @@ fn signed_triangle(a: Point, b: Point, c: Point) -> i128 {
   i128(b.x - a.x) * (c.y - a.y) - i128(b.y - a.y) * (c.x - a.x)
 }
 
+// Returns true if two outlines have the same vertices in the same order, from any start and in
+// either direction.
+pub fn has_same_vertices(a: [Point], b: [Point]) -> Bool {
+  (first, second) = (without_repeats(a), without_repeats(b))
+  is_rotation(first, second) or is_rotation(first.reversed(), second)
+}
+
+// A vertex that's repeated straight after itself, or the first repeated at the end, is kept once.
+fn without_repeats(vertices: [Point]) -> List<Point> {
+  var kept = copy vertices
+  kept.dedup()
+  if kept.size > 1 and kept[0] == kept[kept.size - 1] { _ = kept.pop() }
+  kept
+}
+
+// Every start is tried, since an outline may pass through the same vertex several times.
+fn is_rotation(a: [Point], b: [Point]) -> Bool {
+  if a.size != b.size { return false }
+
+  for start in 0..a.size {
+    rest = a.size - start
+    if a[start..] == b[..rest] and a[..start] == b[rest..] { return true }
+  }
+
+  a.is_empty()
+}
+
 spec fn cross(a: Point, b: Point) -> Int { a.x * b.y - b.x * a.y }
 
 // The shoelace terms of the edges from each vertex to the next, without the closing edge.

@@ -5,7 +5,12 @@ import ./survey { Contour, Name, Survey }
 // In square centimetres.
 pub type Tolerance = Int where it >= 0, "can't be negative"
 
-pub type Shift = appeared(Area) | vanished(Area) | resized(before: Area, after: Area)
+// An area is none if it's unknown, because the outline crosses itself.
+pub type Shift =
+  | appeared(Area?)
+  | vanished(Area?)
+  | resized(before: Area, after: Area)
+  | incomparable(before: Area?, after: Area?)
 
 pub data Change { name: Name, shift: Shift, note: Text }
 
@@ -76,11 +81,12 @@ spec fn describes(change: Change, was: Contour?, now: Contour?) -> Bool {
     :vanished(before) => now is none and has_area(was, before) and was?.note == change.note
     :resized(before, after) =>
       has_area(was, before) and has_area(now, after) and now?.note == change.note
+    :incomparable(_, _) => false
   }
 }
 
-spec fn has_area(contour: Contour?, size: Area) -> Bool {
-  contour is some(drawn) and size.halves == polygon.shoelace(drawn.vertices).abs()
+spec fn has_area(contour: Contour?, size: Area?) -> Bool {
+  contour is some(drawn) and size?.halves == polygon.shoelace(drawn.vertices).abs()
 }
 
 spec fn comes_before(a: Name, b: Name) -> Bool {

@@ -45,19 +45,17 @@ fn add_change(edit out: Page, change: Change) {
 fn add_figures(edit out: Page, title: Str, shift: Shift) {
   claim visible(out.text.bytes) == visible(old out.text.bytes) + figures(title.bytes, shift)
 
-  (before, after): (Area?, Area?) = match shift {
-    :appeared(area) => (none, area)
-    :vanished(area) => (area, none)
-    :resized(old_area, new_area) => (old_area, new_area)
+  (before, after): (Text, Text) = match shift {
+    :appeared(area) => ("none", area_text(area))
+    :vanished(area) => (area_text(area), "none")
+    :resized(old_area, new_area) => (area_text(old_area), area_text(new_area))
+    :incomparable(old_area, new_area) => (area_text(old_area), area_text(new_area))
   }
 
   out.add("{title} {verb(shift)}")
-  out.add("Old area: {area_text(before)}", indent: 2)
-  out.add("New area: {area_text(after)}", indent: 2)
-  out.add(
-    "Change:   {difference_text((after?.halves else 0) - (before?.halves else 0))}",
-    indent: 2,
-  )
+  out.add("Old area: {before}", indent: 2)
+  out.add("New area: {after}", indent: 2)
+  out.add("Change:   {change_text(shift)}", indent: 2)
 }
 
 fn verb(shift: Shift) -> Str {
@@ -67,15 +65,27 @@ fn verb(shift: Shift) -> Str {
     :appeared(_) => "appeared"
     :vanished(_) => "vanished"
     :resized(before, after) => if after.halves > before.halves { "grew" } else { "shrank" }
+    :incomparable(_, _) => "can't be compared"
   }
 }
 
 fn area_text(area: Area?) -> Text {
-  claim result.bytes == if area is some(known) { square_cm(known.halves) } else { "none".bytes }
+  claim result.bytes == area_figure(area)
 
-  halves = area?.halves else return "none"
+  halves = area?.halves else return "unknown (the outline crosses itself)"
   whole = (halves / 2).text().with_commas()
   if halves % 2 == 0 { "{whole} cm²" } else { "{whole}.5 cm²" }
+}
+
+fn change_text(shift: Shift) -> Text {
+  claim result.bytes == change_figure(shift)
+
+  match shift {
+    :appeared(some(area)) => difference_text(area.halves)
+    :vanished(some(area)) => difference_text(-area.halves)
+    :resized(before, after) => difference_text(after.halves - before.halves)
+    :appeared(none) | :vanished(none) | :incomparable(_, _) => "unknown"
+  }
 }
 
 fn difference_text(halves: i128) -> Text {

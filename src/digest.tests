@@ -46,6 +46,51 @@ test "each kind of change shows its old area, its new area and the difference" {
     """
 }
 
+test "an unknown area makes the change unknown, and the other day's area is still shown" {
+  known = Area { halves: 20_001 }
+  listed = [
+    change("a", :incomparable(none, known), "Redrawn."),
+    change("b", :incomparable(known, none)),
+    change("c", :incomparable(none, none)),
+    change("d", :appeared(none)),
+    change("e", :vanished(none)),
+  ]
+  expect subject(days, listed) == "Isopach alert: 5 contours changed in tue.json"
+  expect body(days, listed) == """
+    Previous contours: mon.json
+    New contours: tue.json
+    Tolerance: 5,000 cm²
+
+    50 cm "a" can't be compared
+      Old area: unknown (the outline crosses itself)
+      New area: 10,000.5 cm²
+      Change:   unknown
+      Note:
+        Redrawn.
+
+    50 cm "b" can't be compared
+      Old area: 10,000.5 cm²
+      New area: unknown (the outline crosses itself)
+      Change:   unknown
+
+    50 cm "c" can't be compared
+      Old area: unknown (the outline crosses itself)
+      New area: unknown (the outline crosses itself)
+      Change:   unknown
+
+    50 cm "d" appeared
+      Old area: none
+      New area: unknown (the outline crosses itself)
+      Change:   unknown
+
+    50 cm "e" vanished
+      Old area: unknown (the outline crosses itself)
+      New area: none
+      Change:   unknown
+
+    """
+}
+
 expect difference_text(0) == "0 cm²"
 expect area_text(Area { halves: 800_000_000_000_000_000_000 }) == "400,000,000,000,000,000,000 cm²"
 

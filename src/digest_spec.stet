@@ -23,28 +23,41 @@ spec fn figures(title: [u8], shift: Shift) -> List<Int> {
   shown(title + " ".bytes + what_happened(shift))
     + shown("Old area: ".bytes + old_figure(shift))
     + shown("New area: ".bytes + new_figure(shift))
-    + shown("Change:   ".bytes + signed_square_cm(growth(shift)))
+    + shown("Change:   ".bytes + change_figure(shift))
 }
 
 spec fn what_happened(shift: Shift) -> List<u8> {
   if shift is :appeared(_) { return "appeared".bytes }
   if shift is :vanished(_) { return "vanished".bytes }
-  if growth(shift) > 0 { "grew".bytes } else { "shrank".bytes }
+  halves = growth(shift) else return "can't be compared".bytes
+  if halves > 0 { "grew".bytes } else { "shrank".bytes }
 }
 
 spec fn old_figure(shift: Shift) -> List<u8> {
-  if shift is :vanished(was) | :resized(was, _) { square_cm(was.halves) } else { "none".bytes }
+  if shift is :resized(was, _) { return square_cm(was.halves) }
+  if shift is :vanished(was) | :incomparable(was, _) { area_figure(was) } else { "none".bytes }
 }
 
 spec fn new_figure(shift: Shift) -> List<u8> {
-  if shift is :appeared(now) | :resized(_, now) { square_cm(now.halves) } else { "none".bytes }
+  if shift is :resized(_, now) { return square_cm(now.halves) }
+  if shift is :appeared(now) | :incomparable(_, now) { area_figure(now) } else { "none".bytes }
 }
 
-spec fn growth(shift: Shift) -> Int {
+spec fn area_figure(area: Area?) -> List<u8> {
+  known = area else return "unknown (the outline crosses itself)".bytes
+  square_cm(known.halves)
+}
+
+spec fn change_figure(shift: Shift) -> List<u8> {
+  if growth(shift) is some(halves) { signed_square_cm(halves) } else { "unknown".bytes }
+}
+
+spec fn growth(shift: Shift) -> Int? {
   match shift {
-    :appeared(now) => now.halves
-    :vanished(was) => -was.halves
+    :appeared(some(now)) => now.halves
+    :vanished(some(was)) => -was.halves
     :resized(was, now) => now.halves - was.halves
+    else => none
   }
 }
 

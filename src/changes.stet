@@ -1,5 +1,5 @@
 // Decides which contours the geologist has to hear about.
-import ./polygon { Area, area }
+import ./polygon { Area, area, is_unchanged }
 import ./survey { Contour, Name, Survey }
 
 // In square centimetres.
@@ -19,19 +19,20 @@ pub fn compare(previous: Survey, current: Survey, tolerance: Tolerance) -> List<
   // A contour that vanishes or appears is always listed, with its area and note.
   claim every name, contour in previous {
     if not current.has(name) {
-      result.has(Change { name, shift: :vanished(area(contour.vertices)), note: contour.note })
+      result.has(Change { name, shift: :vanished(contour.area()), note: contour.note })
     }
   }
 
   claim every name, contour in current {
     if not previous.has(name) {
-      result.has(Change { name, shift: :appeared(area(contour.vertices)), note: contour.note })
+      result.has(Change { name, shift: :appeared(contour.area()), note: contour.note })
     }
   }
 
-  // So is one whose area moved by more than the tolerance, with both areas and its new note.
+  // So is one whose area moved by more than the tolerance, with both areas and its new note,
+  // whatever the other contours are like.
   claim every name, now in current {
-    if previous.get(name) is some(was) and moved_halves(was, now) > 2 * tolerance {
+    if previous.get(name) is some(was) and has_moved(was, now, tolerance) {
       result.has(Change {
         name,
         shift: :resized(area(was.vertices), area(now.vertices)),
@@ -40,15 +41,25 @@ pub fn compare(previous: Survey, current: Survey, tolerance: Tolerance) -> List<
     }
   }
 
+  // And so is one that was redrawn, if it crosses itself on either day.
+  claim every name, now in current {
+    if previous.get(name) is some(was) and is_redrawn_with_crossing(was, now) {
+      result.has(Change { name, shift: :incomparable(was.area(), now.area()), note: now.note })
+    }
+  }
+
   // Nothing else is listed, and above all no contour whose vertices are unchanged.
   claim every change in result { previous.has(change.name) or current.has(change.name) }
   claim every change in result {
     if previous.get(change.name) is some(was) and current.get(change.name) is some(now) {
-      moved_halves(was, now) > 2 * tolerance and was.vertices != now.vertices
+      (has_moved(was, now, tolerance) or is_redrawn_with_crossing(was, now))
+        and was.vertices != now.vertices
+        and not is_unchanged(was.vertices, now.vertices)
     }
   }
 
-  // Every entry is of the right kind, with the right areas and note.
+  // Every entry is of the right kind, with the right areas and note. It has no figure for an
+  // outline that crosses itself.
   claim every change in result {
     describes(change, previous.get(change.name), current.get(change.name))
   }
@@ -71,6 +82,14 @@ pub fn compare(previous: Survey, current: Survey, tolerance: Tolerance) -> List<
   found.sorted_by(change => (change.name.level, change.name.label[..]))
 }
 
+spec fn has_moved(was: Contour, now: Contour, tolerance: Int) -> Bool {
+  not was.crosses_itself and not now.crosses_itself and moved_halves(was, now) > 2 * tolerance
+}
+
+spec fn is_redrawn_with_crossing(was: Contour, now: Contour) -> Bool {
+  (was.crosses_itself or now.crosses_itself) and not is_unchanged(was.vertices, now.vertices)
+}
+
 spec fn moved_halves(was: Contour, now: Contour) -> Int {
   (polygon.shoelace(now.vertices).abs() - polygon.shoelace(was.vertices).abs()).abs()
 }
@@ -81,12 +100,17 @@ spec fn describes(change: Change, was: Contour?, now: Contour?) -> Bool {
     :vanished(before) => now is none and has_area(was, before) and was?.note == change.note
     :resized(before, after) =>
       has_area(was, before) and has_area(now, after) and now?.note == change.note
-    :incomparable(_, _) => false
+    :incomparable(before, after) => (before is none or after is none)
+      and has_area(was, before)
+      and has_area(now, after)
+      and now?.note == change.note
   }
 }
 
 spec fn has_area(contour: Contour?, size: Area?) -> Bool {
-  contour is some(drawn) and size?.halves == polygon.shoelace(drawn.vertices).abs()
+  drawn = contour else return false
+  known = size else return drawn.crosses_itself
+  not drawn.crosses_itself and known.halves == polygon.shoelace(drawn.vertices).abs()
 }
 
 spec fn comes_before(a: Name, b: Name) -> Bool {
@@ -98,14 +122,25 @@ fn change_of(name: Name, previous: Survey, current: Survey, tolerance: Tolerance
 
   now = current.get(name) else {
     gone = try previous.get(name)
-    return Change { name, shift: :vanished(area(gone.vertices)), note: gone.note }
+    return Change { name, shift: :vanished(gone.area()), note: gone.note }
   }
 
-  after = area(now.vertices)
-  was = previous.get(name) else return Change { name, shift: :appeared(after), note: now.note }
-  before = area(was.vertices)
-  if not is_past_tolerance(before, after, tolerance) { return none }
-  Change { name, shift: :resized(before, after), note: now.note }
+  was = previous.get(name) else return Change { name, shift: :appeared(now.area()), note: now.note }
+  Change { name, shift: try shift_between(was, now, tolerance), note: now.note }
+}
+
+fn shift_between(was: Contour, now: Contour, tolerance: Tolerance) -> Shift? {
+  match (was.area(), now.area()) {
+    (some(before), some(after)) => if is_past_tolerance(before, after, tolerance) {
+      :resized(before, after)
+    } else {
+      none
+    }
+    (before, after) => {
+      if polygon.has_same_vertices(was.vertices, now.vertices) { return none }
+      :incomparable(before, after)
+    }
+  }
 }
 
 fn is_past_tolerance(before: Area, after: Area, tolerance: Tolerance) -> Bool {

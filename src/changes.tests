@@ -1,11 +1,11 @@
 import random
 import ./polygon { Point }
-import ./shapes { outline, rectangle }
+import ./shapes { bow_tie, outline, rectangle }
 
 const ridge = Name { level: 50, label: "ridge" }
 
 fn only(vertices: [Point], note: Str = "") -> Survey {
-  Map.of_pairs([(ridge, Contour { vertices, note })])
+  Map.of_pairs([(ridge, Contour(vertices, note))])
 }
 
 test "a change of exactly the tolerance isn't listed, and half a square centimetre more is" {
@@ -30,6 +30,23 @@ test "a contour with no area is listed when it appears or vanishes, whatever the
   expect compare(flat, Survey(), Int.max_value())[0].shift == :vanished(Area { halves: 0 })
 }
 
+test "a crossed outline is listed when it appears, vanishes or is redrawn, whatever the tolerance" {
+  (crossed, sound, known) = (only(bow_tie(4, 4)), only(rectangle(4, 4)), Area { halves: 32 })
+  (previous, current, shift): (Survey, Survey, Shift) = each(
+    (Survey(), crossed, :appeared(none)),
+    (crossed, Survey(), :vanished(none)),
+    (crossed, sound, :incomparable(none, known)),
+    (sound, crossed, :incomparable(known, none)),
+    (crossed, only(bow_tie(4, 5)), :incomparable(none, none)),
+  )
+  expect compare(previous, current, Int.max_value()) == [Change { name: ridge, shift, note: "" }]
+}
+
+test "a crossed outline isn't listed for a new note, start, direction or repeated vertex" {
+  redrawn = outline([(4, 0), (4, 4), (4, 4), (0, 0), (0, 4), (4, 0)])
+  expect compare(only(bow_tie(4, 4), "dry"), only(redrawn, "wet"), 0).is_empty()
+}
+
 // Both are in order. As text the levels would sort another way, and so would the labels as numbers,
 // without regard to case, or in UTF-16.
 const levels: List<survey.Level> = [0, 0.001, 0.002, 5, 12.5, 100]
@@ -41,20 +58,28 @@ test "contours are in order of their level's value, and then of their label's by
   rng.shuffle(edit shuffled)
 
   // The first 24 vanish, the next 24 grow, and the rest appear.
-  previous = Map.of(shuffled[..48], name => (name, Contour { vertices: rectangle(1, 1) }))
-  current = Map.of(shuffled[24..], name => (name, Contour { vertices: rectangle(2, 1) }))
+  previous = Map.of(shuffled[..48], name => (name, Contour(rectangle(1, 1))))
+  current = Map.of(shuffled[24..], name => (name, Contour(rectangle(2, 1))))
   expect compare(previous, current, 0).map(change => change.name) == in_order
 }
 
 type Few = Int where 0 <= it <= 2
-data Strip { level: Few, label: Few, length: u8 }
+data Strip { level: Few, label: Few, length: u8, is_twisted: Bool }
+
+fn Strip.vertices(self) -> List<Point> {
+  if @is_twisted { bow_tie(Int(@length) + 1, 1) } else { rectangle(@length, 1) }
+}
+
+fn Strip.area(self) -> Area? {
+  if @is_twisted { none } else { Area { halves: 2 * Int(@length) } }
+}
 
 fn strips_survey(strips: [Strip], note: Str) -> Survey {
   Map.of(
     strips,
     strip => (
       Name { level: survey.Centimetres.units(strip.level), label: "{strip.label}" },
-      Contour { vertices: rectangle(strip.length, 1), note },
+      Contour(strip.vertices(), note),
     ),
   )
 }
@@ -68,17 +93,17 @@ test "each change is listed once and in order, as in a simple model" (
   for level in 0..3 {
     for label in 0..3 {
       name = Name { level: survey.Centimetres.units(level), label: "{label}" }
-      lengths = [first_day, second_day].map(day => {
-        day
-          .last_where(strip => strip.level == level and strip.label == label)
-          .map(s => Int(s.length))
-      })
-
-      (shift, note): (Shift, Text) = match (lengths[0], lengths[1]) {
-        (none, some(b)) => (:appeared(Area { halves: 2 * b }), "second")
-        (some(a), none) => (:vanished(Area { halves: 2 * a }), "first")
-        (some(a), some(b)) if a > b + tolerance or b > a + tolerance =>
-          (:resized(Area { halves: 2 * a }, Area { halves: 2 * b }), "second")
+      was = first_day.last_where(strip => strip.level == level and strip.label == label)
+      now = second_day.last_where(strip => strip.level == level and strip.label == label)
+      (shift, note): (Shift, Text) = match (was, now) {
+        (none, some(b)) => (:appeared(b.area()), "second")
+        (some(a), none) => (:vanished(a.area()), "first")
+        (some(a), some(b)) if a != b and (a.is_twisted or b.is_twisted) =>
+          (:incomparable(a.area(), b.area()), "second")
+        (some(a), some(b)) if (Int(a.length) - b.length).abs() > tolerance => (
+          :resized(Area { halves: 2 * Int(a.length) }, Area { halves: 2 * Int(b.length) }),
+          "second",
+        )
         else => continue
       }
 

@@ -35,6 +35,8 @@ fn signed_triangle(a: Point, b: Point, c: Point) -> i128 {
 // Returns true if two outlines have the same vertices in the same order, from any start and in
 // either direction.
 pub fn has_same_vertices(a: [Point], b: [Point]) -> Bool {
+  claim result == is_unchanged(a, b)
+
   (first, second) = (without_repeats(a), without_repeats(b))
   is_rotation(first, second) or is_rotation(first.reversed(), second)
 }
@@ -57,6 +59,20 @@ fn is_rotation(a: [Point], b: [Point]) -> Bool {
   }
 
   a.is_empty()
+}
+
+// What it means for an outline's vertices to be unchanged.
+pub spec fn is_unchanged(a: [Point], b: [Point]) -> Bool {
+  is_same_cycle(corners(a), corners(b)) or is_same_cycle(corners(a).reversed(), corners(b))
+}
+
+spec fn corners(vertices: [Point]) -> List<Point> {
+  path = vertices.deduped()
+  if path.size > 1 and path[0] == path[path.size - 1] { path[..path.size - 1] } else { path }
+}
+
+spec fn is_same_cycle(a: [Point], b: [Point]) -> Bool {
+  a == b or any start in 0..a.size { a[start..] + a[..start] == b }
 }
 
 spec fn cross(a: Point, b: Point) -> Int { a.x * b.y - b.x * a.y }

@@ -8,3 +8,8 @@ pub fn outline(pairs: [(Coordinate, Coordinate)]) -> List<Point> {
 pub fn rectangle(width: Coordinate, height: Coordinate) -> List<Point> {
   outline([(0, 0), (width, 0), (width, height), (0, height)])
 }
+
+// A rectangle with two of its corners swapped, so that it crosses itself.
+pub fn bow_tie(width: Coordinate, height: Coordinate) -> List<Point> {
+  outline([(0, 0), (width, height), (width, 0), (0, height)])
+}

@@ -2,7 +2,7 @@
 import json { Json }
 import ./coordinates { JsonCoordinate }
 import ./crossing
-import ./polygon { Point }
+import ./polygon { Area, Point }
 
 pub type Centimetres = Decimal(3)
 pub type Level = Centimetres where it >= 0, "can't be negative"
@@ -10,7 +10,23 @@ pub type Level = Centimetres where it >= 0, "can't be negative"
 // What a contour is matched by from one day to the next.
 pub data Name { level: Level, label: Text }
 
-pub data Contour { vertices: List<Point>, note: Text = "" }
+// The crossing check can be slow, so it's done once and its answer is kept.
+pub type Contour {
+  pub readonly vertices: List<Point>,
+  pub readonly note: Text,
+  pub readonly crosses_itself: Bool,
+}
+  claim @crosses_itself == crossing.crosses_itself(@vertices)
+
+pub fn Contour.new(take vertices: List<Point>, take note: Text = "") -> Contour {
+  crosses_itself = crossing.crosses_itself(vertices)
+  Contour { vertices, note, crosses_itself }
+}
+
+// An outline that crosses itself has no known area.
+pub fn Contour.area(self) -> Area? {
+  if @crosses_itself { none } else { polygon.area(@vertices) }
+}
 
 pub type Survey = Map<Name, Contour>
 
@@ -56,9 +72,9 @@ pub fn parse(source: [u8]) -> Survey {
     name = Name { level: entry.level_cm, label: entry.label }
     if survey.has(name) { fail Problem.repeated(name) }
 
-    vertices = entry.vertices.map(((x, y)) => Point { x: x.cm, y: y.cm })
-    if crossing.crosses_itself(vertices) { fail Problem.crosses_itself(name) }
-    survey[name] = Contour { vertices, note: entry.note }
+    contour = Contour(entry.vertices.map(((x, y)) => Point { x: x.cm, y: y.cm }), entry.note)
+    if contour.crosses_itself { fail Problem.crosses_itself(name) }
+    survey[name] = contour
   }
 
   survey

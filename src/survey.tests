@@ -22,7 +22,7 @@ fn refusal(source: Str) -> Text {
 
 test "a contour is read with its level, label, vertices and note" {
   survey = parse(file([entry("12.5", more: `, "note": "Soft\nwet"`)]))
-  contour = Contour { vertices: outline([(0, 0), (4, 0), (0, -3)]), note: "Soft\nwet" }
+  contour = Contour(outline([(0, 0), (4, 0), (0, -3)]), "Soft\nwet")
   expect survey == Map.of_pairs([(Name { level: 12.5, label: "A" }, contour)])
 }
 

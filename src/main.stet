@@ -55,10 +55,19 @@ fn read_survey(file: cli.File) -> survey.Survey {
     message = match e {
       io.Error(cause) => "{cause.unquoted()}"
       json.Error(cause) => "{file.text()}: {cause}"
-      survey.Problem(problem) => "{file.text()}: {problem.message()}"
+      survey.RepeatedName(repeated) => "{file.text()}: {repeated.message()}"
     }
 
     fail BadFile { message }
+  }
+}
+
+// Names each contour that the field team has to redraw, whether or not the digest lists it.
+fn warn_of_crossings(file: cli.File, contours: survey.Survey) {
+  for name, contour in contours {
+    if contour.crosses_itself {
+      _ = report_error(0, "{file.text()}: the contour {name.title()} crosses itself")
+    }
   }
 }
 
@@ -149,7 +158,9 @@ fn run(options: Options) -> Text {
   // The relay's settings are read first, so that a mistake in them shows on a quiet day too.
   relay: mail.Relay? = if options.dry_run { none } else { delivery.relay(options.local_relay) }
   previous = read_survey(options.previous)
+  warn_of_crossings(options.previous, previous)
   current = read_survey(options.current)
+  warn_of_crossings(options.current, current)
   listed = changes.compare(previous, current, options.tolerance)
   if listed.is_empty() { return "No contour changed past the tolerance.\n" }
 

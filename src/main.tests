@@ -143,9 +143,9 @@ test "a bad file is named, with what's wrong in it" with scenarios {
     expect isopach("tue wed --tolerance 0")
       == refused(`wed: "contours[0].vertices[1][0]": must be a whole number`)
 
-    write_file("wed", monday.replace("[300, 0], [300, 200]", "[300, 200], [300, 0]"))
-    expect isopach("tue wed --tolerance 0")
-      == refused(`wed: the contour 50 cm "basin" crosses itself`)
+    write_file("wed", monday.replace("[300, 0]", "[300.00000000000000000001, 0]"))
+    expect isopach("tue wed --tolerance 0 --dry-run")
+      == refused(`wed: "contours[0].vertices[1][0]": must be a whole number`)
   })
 }
 
@@ -164,5 +164,158 @@ test "an option that's given twice is refused, so that neither value is dropped"
     result = isopach("mon tue --tolerance 0 {option} {value}")
     expect result.exit_code == 2 and result.stdout == "" and result.stderr.contains("{option} ")
     expect since.outgoing_calls("MAIL").is_empty()
+  })
+}
+
+const square = "[[0,0],[100,0],[100,100],[0,100]]"
+const bow_tie = "[[0,0],[100,100],[100,0],[0,100]]"
+const basin = contour(50, "basin", "[[0,0],[300,0],[300,200],[0,200]]")
+const wider_basin = contour(50, "basin", "[[0,0],[360,0],[360,200],[0,200]]")
+const crossed_core = contour(100, "core", bow_tie)
+
+const basin_entry = """
+  50 cm "basin" grew
+    Old area: 60,000 cm²
+    New area: 72,000 cm²
+    Change:   +12,000 cm²
+  """
+
+fn contour(level: Int, label: Str, vertices: Str, note: Str = "") -> Text {
+  "\{\"level_cm\":{level},\"label\":\"{label}\",\"vertices\":{vertices},\"note\":\"{note}\"\}"
+}
+
+fn compare_days(previous: [Text], current: [Text], options: Str) -> CommandResult {
+  write_file("p.json", "\{\"contours\":[{previous.join(",")}]\}")
+  write_file("n.json", "\{\"contours\":[{current.join(",")}]\}")
+  isopach("p.json n.json {options}")
+}
+
+fn digest_of(tolerance: Str, entries: [Str]) -> Text {
+  heading = "Previous contours: p.json\nNew contours: n.json\nTolerance: {tolerance} cm²"
+  "{heading}\n\n{entries.join("\n\n")}\n"
+}
+
+fn warning(file: Str, level: Int, label: Str) -> Text {
+  "isopach: {file}: the contour {level} cm \"{label}\" crosses itself\n"
+}
+
+test "yesterday's crossing doesn't hold back the rest of the site" with scenarios {
+  core_entry = """
+    100 cm "core" can't be compared
+      Old area: unknown (the outline crosses itself)
+      New area: 10,000 cm²
+      Change:   unknown
+    """
+  with_tool(() => {
+    today = [contour(100, "core", square), wider_basin]
+    expect compare_days([basin, crossed_core], today, "--tolerance 10000 --dry-run")
+      == CommandResult {
+        stdout: digest_of("10,000", [basin_entry, core_entry]),
+        stderr: warning("p.json", 100, "core"),
+      }
+  })
+}
+
+test "a new crossing is enough to send a digest, whatever the tolerance" with scenarios {
+  core_entry = """
+    100 cm "core" can't be compared
+      Old area: 10,000 cm²
+      New area: unknown (the outline crosses itself)
+      Change:   unknown
+      Note:
+        Traced in the rain.
+    """
+  (text, stderr) = (digest_of("1,000,000", [core_entry]), warning("n.json", 100, "core"))
+  previous = [contour(100, "core", square, "Old note.")]
+  current = [contour(100, "core", bow_tie, "Traced in the rain.")]
+  with_tool(() => {
+    since = checkpoint()
+    expect compare_days(previous, current, "--tolerance 1000000 --dry-run")
+      == CommandResult { stdout: text, stderr }
+    expect compare_days(previous, current, "--tolerance 1000000")
+      == CommandResult { ..mailed, stderr }
+    [sent] = since.outgoing_calls("MAIL geo@example.com") else panic("expected one mail")
+    expect sent.header("subject") == "Isopach alert: 1 contour changed in n.json"
+    expect sent.body.lines() == text.lines()
+  })
+}
+
+test "a crossed outline in just one file vanishes or appears, in its place" with scenarios {
+  west_entry = """
+    25 cm "west" vanished
+      Old area: unknown (the outline crosses itself)
+      New area: none
+      Change:   unknown
+      Note:
+        Drained.
+    """
+  east_entry = """
+    75 cm "east" appeared
+      Old area: none
+      New area: unknown (the outline crosses itself)
+      Change:   unknown
+    """
+  previous = [contour(25, "west", bow_tie, "Drained."), basin]
+  current = [wider_basin, contour(75, "east", bow_tie)]
+  with_tool(() => {
+    expect compare_days(previous, current, "--tolerance 10000 --dry-run") == CommandResult {
+      stdout: digest_of("10,000", [west_entry, basin_entry, east_entry]),
+      stderr: warning("p.json", 25, "west") + warning("n.json", 75, "east"),
+    }
+  })
+}
+
+test "an unchanged crossing sends nothing, but is named for each file" with scenarios {
+  turned = "[[100,0],[100,100],[100,100],[0,0],[0,100],[100,0]]"
+  current = [basin, contour(100, "core", turned, "Not redrawn yet.")]
+  stderr = warning("p.json", 100, "core") + warning("n.json", 100, "core")
+  with_tool(() => {
+    since = checkpoint()
+    expect compare_days([basin, crossed_core], current, "--tolerance 0" + each("", " --dry-run"))
+      == CommandResult { ..nothing_changed, stderr }
+    expect since.outgoing_calls("MAIL").is_empty()
+  })
+}
+
+test "of two outlines that still cross, only the redrawn one is listed" with scenarios {
+  core_entry = """
+    100 cm "core" can't be compared
+      Old area: unknown (the outline crosses itself)
+      New area: unknown (the outline crosses itself)
+      Change:   unknown
+    """
+  knot = contour(100, "knot", bow_tie)
+  current = [contour(100, "core", "[[0,0],[101,101],[101,0],[0,101]]"), knot]
+  with_tool(() => {
+    expect compare_days([crossed_core, knot], current, "--tolerance 10000 --dry-run")
+      == CommandResult {
+        stdout: digest_of("10,000", [core_entry]),
+        stderr: warning("p.json", 100, "core")
+          + warning("p.json", 100, "knot")
+          + warning("n.json", 100, "core")
+          + warning("n.json", 100, "knot"),
+      }
+  })
+}
+
+test "a crossed outline that's exported with points is unchanged" with scenarios {
+  exported = [
+    contour(50, "basin", "[[-0.0,0.0],[360.0,0],[3.6e2,2E2],[0,200.000]]"),
+    contour(100, "core", "[[0.0,0.0],[100.0,1e2],[100.0,0.0],[0.0,100.0]]"),
+  ]
+  with_tool(() => {
+    expect compare_days([basin, crossed_core], exported, "--tolerance 10000 --dry-run")
+      == CommandResult {
+        stdout: digest_of("10,000", [basin_entry]),
+        stderr: warning("p.json", 100, "core") + warning("n.json", 100, "core"),
+      }
+  })
+}
+
+test "a repeated name still stops the run, even if one of the two crosses itself" with scenarios {
+  current = [wider_basin, crossed_core, contour(100, "core", square)]
+  with_tool(() => {
+    expect compare_days([basin], current, "--tolerance 10000 --dry-run")
+      == refused(`n.json: there's more than one contour 100 cm "core"`)
   })
 }

@@ -34,14 +34,9 @@ pub fn Name.title(self) -> Text {
   "{@level.text().without_trailing_zeros()} cm {json.quote(@label)}"
 }
 
-pub type Problem = repeated(Name) | crosses_itself(Name)
+pub data RepeatedName { name: Name }
 
-pub fn Problem.message(self) -> Text {
-  match self {
-    :repeated(name) => "there's more than one contour {name.title()}"
-    :crosses_itself(name) => "the contour {name.title()} crosses itself"
-  }
-}
+pub fn RepeatedName.message(self) -> Text { "there's more than one contour {@name.title()}" }
 
 type Vertices = List<(JsonCoordinate, JsonCoordinate)>
   where it.size >= 3, "needs at least 3 vertices"
@@ -55,13 +50,9 @@ pub fn parse(source: [u8]) -> Survey {
     json.decode_strict<File>(source) returns file and holds_just(result, file.contours)
   }
 
-  claim if succeeds {
-    every _, contour in result { not crossing.crosses_itself(contour.vertices) }
-  }
-
-  // A file that decodes is only refused for a repeated name, or an outline that crosses itself.
+  // A file that decodes is only refused for a repeated name, and never for a crossing.
   claim if fails and json.decode_strict<File>(source) returns file {
-    any at in 0..file.contours.size { is_faulty(file.contours[at], file.contours[..at]) }
+    any at in 0..file.contours.size { is_repeat(file.contours[at], file.contours[..at]) }
   }
 
   entries = json.decode_strict<File>(source).contours
@@ -70,11 +61,10 @@ pub fn parse(source: [u8]) -> Survey {
     invariant holds_just(survey, entries[..at])
 
     name = Name { level: entry.level_cm, label: entry.label }
-    if survey.has(name) { fail Problem.repeated(name) }
+    if survey.has(name) { fail RepeatedName { name } }
 
-    contour = Contour(entry.vertices.map(((x, y)) => Point { x: x.cm, y: y.cm }), entry.note)
-    if contour.crosses_itself { fail Problem.crosses_itself(name) }
-    survey[name] = contour
+    vertices = entry.vertices.map(((x, y)) => Point { x: x.cm, y: y.cm })
+    survey[name] = Contour(vertices, entry.note)
   }
 
   survey
@@ -96,9 +86,8 @@ spec fn is_read_as(entry: Entry, name: Name, contour: Contour) -> Bool {
       == entry.vertices.map(((x, y)) => (x.cm, y.cm))
 }
 
-spec fn is_faulty(entry: Entry, earlier: [Entry]) -> Bool {
-  crossing.crosses_itself(entry.vertices.map(((x, y)) => Point { x: x.cm, y: y.cm }))
-    or any other in earlier {
-      other.level_cm == entry.level_cm and other.label == entry.label
-    }
+spec fn is_repeat(entry: Entry, earlier: [Entry]) -> Bool {
+  any other in earlier {
+    other.level_cm == entry.level_cm and other.label == entry.label
+  }
 }

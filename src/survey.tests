@@ -13,7 +13,7 @@ fn refusal(source: Str) -> Text {
   _ = parse(source) catch e {
     return match e {
       json.Error(error) => "{error}"
-      Problem(problem) => problem.message()
+      RepeatedName(repeated) => repeated.message()
     }
   }
 
@@ -46,9 +46,9 @@ test "a vertex is the same however its numbers are written" {
   expect parse(file([exported])) == parse(file([entry()]))
 }
 
-test "a contour that crosses itself is refused" {
-  expect refusal(file([entry(vertices: "[[0, 0], [4, 4], [4, 0], [0, 4]]")]))
-    == `the contour 50 cm "A" crosses itself`
+test "a contour that crosses itself is read with no area, and the rest as usual" {
+  survey = parse(file([entry("50", vertices: "[[0, 0], [4, 4], [4, 0], [0, 4]]"), entry("60")]))
+  expect survey.map((_, contour) => contour.area()?.halves) == [none, 12]
 }
 
 test "a refusal says where the mistake is" {

@@ -133,6 +133,32 @@ def test_a_large_site():
         ], entry[:200]
 
 
+def twisted(contour):
+    """Swaps two vertices a quarter of the way round from each other, so that the outline crosses."""
+    vertices = list(contour["vertices"])
+    far = len(vertices) // 4
+    vertices[0], vertices[far] = vertices[far], vertices[0]
+    return {**contour, "vertices": vertices}
+
+
+def exported(contour):
+    """Writes the same outline from another start, backward, and with numbers such as 300.0."""
+    vertices = [[float(x), float(y)] for x, y in reversed(contour["vertices"])]
+    return {**contour, "vertices": vertices[7:] + vertices[:8]}
+
+
+def test_a_large_site_with_crossings():
+    sizes = [(f"{i:04}", 30) for i in range(3000)] + [("huge", 100_000), ("é" * 2000, 30)]
+    crossed = [twisted(ring(label, 5_000_000, count)) for label, count in sizes]
+    result, relay = run(crossed + [ring("A", 5000, 30)], [exported(each) for each in crossed])
+    assert (result.returncode, result.stdout) == (0, "Mailed a digest of 1 contour to geo@example.com.\n")
+    assert b'50 cm "A" vanished\r\n' in relay.mail
+    assert result.stderr.splitlines() == [
+        f'isopach: {file}: the contour 50 cm "{label}" crosses itself'
+        for file in ["previous.json", "new.json"] for label, _ in sizes
+    ], result.stderr[-2000:]
+
+
 def test_failures_are_reported():
     not_sent = "the digest wasn't sent: "
     for arguments, code, message, was_given in [
@@ -163,6 +189,13 @@ def test_lost_output_leaves_the_exit_code_true():
                 with open_output() as output:
                     result, relay = run([], [ring("A", 5000, 30)], **arguments, **dict.fromkeys(streams, output))
                 assert relay.mail and result.returncode == code, (open_output, streams, arguments, result)
+
+
+def test_a_lost_warning_stops_no_mail():
+    for open_output in [full_disk, closed_pipe]:
+        with open_output() as output:
+            result, relay = run([], [twisted(ring("A", 5000, 30))], stderr=output)
+        assert result.returncode == 0 and b'50 cm "A" appeared\r\n' in relay.mail, (open_output, result)
 
 
 def certificate(name):
@@ -211,6 +244,8 @@ def test_a_login_is_only_sent_over_trusted_tls():
 
 test_long_notes_arrive_whole()
 test_a_large_site()
+test_a_large_site_with_crossings()
 test_failures_are_reported()
 test_lost_output_leaves_the_exit_code_true()
+test_a_lost_warning_stops_no_mail()
 test_a_login_is_only_sent_over_trusted_tls()

@@ -130,6 +130,9 @@ fn change_of(name: Name, previous: Survey, current: Survey, tolerance: Tolerance
 }
 
 fn shift_between(was: Contour, now: Contour, tolerance: Tolerance) -> Shift? {
+  claim if is_unchanged(was.vertices, now.vertices) { result is none }
+
+  proof polygon.unchanged_keeps_area(was.vertices, now.vertices)
   match (was.area(), now.area()) {
     (some(before), some(after)) => if is_past_tolerance(before, after, tolerance) {
       :resized(before, after)

@@ -43,6 +43,8 @@ pub fn has_same_vertices(a: [Point], b: [Point]) -> Bool {
 
 // A vertex that's repeated straight after itself, or the first repeated at the end, is kept once.
 fn without_repeats(vertices: [Point]) -> List<Point> {
+  claim result == corners(vertices)
+
   var kept = copy vertices
   kept.dedup()
   if kept.size > 1 and kept[0] == kept[kept.size - 1] { _ = kept.pop() }
@@ -51,9 +53,13 @@ fn without_repeats(vertices: [Point]) -> List<Point> {
 
 // Every start is tried, since an outline may pass through the same vertex several times.
 fn is_rotation(a: [Point], b: [Point]) -> Bool {
+  claim result == is_same_cycle(a, b)
+
   if a.size != b.size { return false }
 
   for start in 0..a.size {
+    invariant every tried in 0..start { rotated(a, tried) != b }
+
     rest = a.size - start
     if a[start..] == b[..rest] and a[..start] == b[rest..] { return true }
   }
@@ -72,7 +78,13 @@ spec fn corners(vertices: [Point]) -> List<Point> {
 }
 
 spec fn is_same_cycle(a: [Point], b: [Point]) -> Bool {
-  a == b or any start in 0..a.size { a[start..] + a[..start] == b }
+  a == b or any start in 0..a.size { rotated(a, start) == b }
+}
+
+spec fn rotated(ring: [Point], start: Int) -> List<Point> {
+  require 0 <= start < ring.size
+
+  ring[start..] + ring[..start]
 }
 
 spec fn cross(a: Point, b: Point) -> Int { a.x * b.y - b.x * a.y }
@@ -103,6 +115,39 @@ pub proof fn direction_is_ignored(vertices: [Point]) {
   claim area(vertices.reversed()) == area(vertices)
 
   along_reversed(vertices)
+}
+
+// This is why the comparison needn't look at the vertices of an outline that has an area.
+pub proof fn unchanged_keeps_area(a: [Point], b: [Point]) {
+  claim if is_unchanged(a, b) { shoelace(a).abs() == shoelace(b).abs() }
+
+  repeats_are_ignored(a)
+  repeats_are_ignored(b)
+  along_reversed(corners(a))
+  cycle_keeps_shoelace(corners(a), corners(b))
+  cycle_keeps_shoelace(corners(a).reversed(), corners(b))
+}
+
+proof fn cycle_keeps_shoelace(a: [Point], b: [Point]) {
+  claim if is_same_cycle(a, b) { shoelace(a) == shoelace(b) }
+
+  prove every start in 1..a.size { shoelace(rotated(a, start)) == shoelace(a) } by {
+    along_joined(a[..start], a[start..])
+    along_joined(a[start..], a[..start])
+  }
+}
+
+proof fn repeats_are_ignored(vertices: [Point]) {
+  claim shoelace(corners(vertices)) == shoelace(vertices)
+
+  along_deduped(vertices)
+}
+
+proof fn along_deduped(path: [Point]) {
+  claim along(path.deduped()) == along(path)
+  claim path.deduped().first() == path.first() and path.deduped().last() == path.last()
+
+  if path.size > 0 { along_deduped(path[..path.size - 1]) }
 }
 
 proof fn along_joined(front: [Point], back: [Point]) {

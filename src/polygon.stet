@@ -128,6 +128,15 @@ pub proof fn unchanged_keeps_area(a: [Point], b: [Point]) {
   cycle_keeps_shoelace(corners(a).reversed(), corners(b))
 }
 
+// However small the slip that was mended, an outline with a vertex in a new place isn't unchanged.
+pub proof fn moved_vertex_is_a_change(a: [Point], b: [Point], vertex: Point) {
+  require a.has(vertex) != b.has(vertex)
+  claim not is_unchanged(a, b)
+
+  prove corners(a).has(vertex) == a.has(vertex)
+  prove corners(b).has(vertex) == b.has(vertex)
+}
+
 proof fn cycle_keeps_shoelace(a: [Point], b: [Point]) {
   claim if is_same_cycle(a, b) { shoelace(a) == shoelace(b) }
 

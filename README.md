@@ -1,8 +1,8 @@
 # Isopach Change Alerts
 
 Compares a site's new isopach contours with the previous set, and mails the geologist a digest if an
-enclosed area has changed by more than the tolerance, or a contour has appeared or vanished.
-Otherwise it sends nothing.
+enclosed area has changed by more than the tolerance, a contour has appeared or vanished, or a
+redrawn one can't be compared because it crosses itself. Otherwise it sends nothing.
 
 ## Running it
 Build it with `stet release -o out/isopach`, and keep the files in out/ together. Then try it:
@@ -50,25 +50,33 @@ Each day's contours are one JSON file:
 - `level_cm` is the thickness, from 0 up, with at most three decimal places. With `label`, it names
   the contour, and no two in a file may share both.
 - `vertices` are three or more `[x, y]` pairs in whole centimetres, within 100,000 km of the origin.
-  `300.0` and `3e2` both mean 300, but `300.5` is refused.
-  The last is joined to the first, which you may repeat. An outline may touch itself, but not cross:
-  it has to go round all of its ground once, and in one direction. Checking that can take seconds
-  for a very jagged outline of over 10,000 vertices, and the time grows with the square of their number.
+  The last is joined to the first, which you may repeat. `300.0` and `3e2` both mean 300, but `300.5`
+  is refused.
 - `note` is optional, and may be any length.
+
+An outline may touch itself, but it only has a known area if it goes round all of its ground once, and
+in one direction. One that crosses itself is named on standard error, so that it can be redrawn, and
+the rest of the site is compared as usual. The digest lists it, with its area as unknown, if it
+appeared, vanished or was redrawn, whatever the tolerance.
+
+The crossing check can take seconds for a very jagged outline of over 10,000 vertices, and the time
+grows with the square of their number. Matching the vertices of a crossed outline that goes over the
+same path again and again grows in the same way, to about a second at 100,000.
 
 ## What's proved
 These follow a run from the command line to the mail that's handed to the mail library. They don't
 rule out a crash.
-- A file that can be read and decoded is only refused for a repeated level and label, or by the
-  crossing check. Only a bad option, setting or file stops a real run from offering its digest to the
-  relay.
+- A file that can be read and decoded is only refused for a repeated level and label, and never for a
+  crossing. Only a bad option, setting or file stops a real run from offering its digest to the relay.
 - The comparison is from PREVIOUS to NEW, with your tolerance. It's given every contour that was
   decoded from each file, with its level, label, vertices and note, and no other.
-- An area is exactly what the shoelace formula gives, whichever vertex the polygon starts at and
-  whichever way it runs.
-- The comparison finds every contour that appeared, vanished or changed past the tolerance. It finds
-  no other, and never one whose vertices are unchanged. Each is listed once, in order of level and
-  then of label, with the right kind of change, areas and note.
+- An outline that fails the crossing check has its area and its change shown as unknown. Any other
+  area is exactly what the shoelace formula gives, whichever vertex the polygon starts at and whichever
+  way it runs. That the check gives the right answer is only tested.
+- The comparison finds every contour that appeared, vanished or changed past the tolerance, and every
+  redrawn one that fails the crossing check on either day. It finds no other, and never one whose
+  vertices are unchanged apart from their start, their direction and repeats in a row. Each is listed
+  once, in order of level and then of label, with the right kind of change, areas and note.
 - Apart from its spaces and line breaks, the text that's mailed, or printed by a dry run, is exactly a
   heading and an entry for each of those contours. An entry has the contour's title, what happened to
   it, its old area, its new area, the change, and its whole note unless that's blank. Any other control
@@ -80,13 +88,12 @@ rule out a crash.
 - The command exits with 0 if the mail library reports the mail as accepted, with 1 if as not sent,
   and with 3 just if as unconfirmed.
 
-## What's checked on every run
-No outline is compared until it has passed the crossing check, since the formula would be wrong for one
-that crosses itself. That the check gives the right answer is only tested, against a slow model on
-small outlines of any slopes, and on those outlines redrawn and enlarged.
-
 ## What's only tested
-- Reading the options and the relay's settings, and decoding the JSON.
+- The crossing check, against a slow model on small outlines of any slopes, and on those outlines
+  redrawn and enlarged.
+- The lines on standard error that name crossed outlines, and that losing them stops no mail.
+- Reading the options and the relay's settings, and decoding the JSON, including a coordinate's exact
+  value.
 - How a title writes a contour's level and label, and the digest's subject.
 - The digest's spaces and line breaks: that a note keeps its spaces, and that no label, note or file's
   name can pass for a title or a figure.

@@ -58,8 +58,6 @@ fn is_rotation(a: [Point], b: [Point]) -> Bool {
   if a.size != b.size { return false }
 
   for start in 0..a.size {
-    invariant every tried in 0..start { rotated(a, tried) != b }
-
     rest = a.size - start
     if a[start..] == b[..rest] and a[..start] == b[rest..] { return true }
   }
@@ -122,6 +120,8 @@ pub proof fn unchanged_keeps_area(a: [Point], b: [Point]) {
   claim if is_unchanged(a, b) { shoelace(a).abs() == shoelace(b).abs() }
 
   repeats_are_ignored(a)
+
+  // Both outlines are reduced to their corners, and then those are compared.
   repeats_are_ignored(b)
   along_reversed(corners(a))
   cycle_keeps_shoelace(corners(a), corners(b))

@@ -7,7 +7,8 @@ None.
 1. Any area that I'm shown is exact, whichever vertex its contour starts at and whichever way it runs.
 2. I hear of every area that grew or shrank by more than the tolerance, with its old area, its new
    area and the change.
-3. A contour that vanishes or appears is always listed.
+3. A contour that vanishes or appears is always listed. With `--match place`, that's one that is
+   neither set aside nor paired.
 4. A contour whose vertices are unchanged is never listed, even if it crosses itself, and with nothing
    to list I get no mail.
 5. Every line of the digest is under 998 bytes, and a long note is wrapped, never cut.
@@ -16,6 +17,10 @@ None.
 7. A contour that crosses itself never keeps me from hearing of a change to another contour.
 8. I'm never shown a figure for the area of an outline that crosses itself, and I always hear when
    such an outline appears, vanishes or is redrawn.
+9. With `--match place`, relabelling or reordering either file's contours never changes which outlines
+   are paired or listed, so renumbering alone sends no mail.
+10. With `--match place`, no contour is lost or counted twice: each is set aside, is in exactly one
+    pair, or is listed as having appeared or vanished.
 
 ## Other rules
 - An area is never rounded. The triangle (0, 0), (1, 0), (0, 1) encloses half a square centimetre, and
@@ -43,12 +48,20 @@ None.
   refused.
 - Nothing is remembered between runs. An area that creeps by less than the tolerance each day is only
   listed if an older file is given as the previous one.
-- Labels match exactly, including case, spaces and characters that can't be seen, so a renamed contour
-  vanishes and appears. Levels match by value, so 50 is 50.0.
-- A contour that moves or gets a new note, but keeps its known area, isn't listed.
+- Labels match exactly, including case, spaces and characters that can't be seen, so by label a renamed
+  contour vanishes and appears. Levels match by value, so 50 is 50.0.
+- A contour that moves or gets a new note, but keeps its known area, isn't listed. By place, that
+  only holds while it's still paired.
+- By place, an outline is only set aside for unchanged vertices at its own level. One that's given
+  another level vanishes and appears.
+- A box with no width or no height shares no area, even with a box that it lies inside. So by place,
+  such an outline is never paired, and if it's redrawn it vanishes and appears.
+- By place, a pair is compared like a contour that's in both files, and is one entry. A contour that's
+  paired with nothing is one entry too, and the subject counts the entries.
 - Each contour's area stands alone. One that lies inside another isn't subtracted from it.
-- The digest is in order of level, and then of label, byte by byte. It shows the new note, or the old
-  one for a contour that vanished.
+- The digest is in order of level, and then of the title's label, byte by byte. If two entries share
+  both, the one that vanished comes first. An entry shows the new contour's label and note, and by
+  place its box, or the old one's if it vanished.
 - Lines break at spaces, at about 72 bytes. A word is only split if it's over 900 bytes. A label or
   a file's name that needs more lines goes on indented like a note, so it can't pass for an entry.
 - In a note, line breaks (LF, CR or CR LF) are kept, and a tab becomes a space. Any other control

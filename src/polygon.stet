@@ -5,6 +5,8 @@ pub type Coordinate = Int where -10_000_000_000 <= it <= 10_000_000_000
 
 pub data Point { x: Coordinate, y: Coordinate }
 
+Point is Ordered
+
 // A polygon with whole vertices encloses a whole number of half square centimetres, so counting
 // halves keeps every area exact.
 pub data Area { halves: i128 } where halves >= 0
@@ -63,6 +65,24 @@ fn is_rotation(a: [Point], b: [Point]) -> Bool {
   }
 
   a.is_empty()
+}
+
+// Of all the ways to draw an outline without repeats, returns the one that sorts first. Outlines
+// with the same vertices get the same answer, so one can be looked up among thousands.
+pub fn standard_drawing(vertices: [Point]) -> List<Point> {
+  ring = without_repeats(vertices)
+  (forward, backward) = (first_rotation(ring), first_rotation(ring.reversed()))
+  if backward < forward { backward } else { forward }
+}
+
+fn first_rotation(ring: [Point]) -> List<Point> {
+  twice = ring + ring
+  var best = 0
+  for start in 0..ring.size {
+    if twice[start..start + ring.size] < twice[best..best + ring.size] { best = start }
+  }
+
+  twice[best..best + ring.size]
 }
 
 // What it means for an outline's vertices to be unchanged.

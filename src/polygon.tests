@@ -47,6 +47,7 @@ test "vertices are the same from any start, in either direction and with repeats
     closed = turned + [turned[0], turned[0]]
     for drawing in [turned, turned.reversed(), closed, closed.flat_map(each => [each, each])] {
       expect has_same_vertices(vertices, drawing) and has_same_vertices(drawing, vertices)
+      expect standard_drawing(drawing) == standard_drawing(vertices)
     }
   }
 }
@@ -61,6 +62,7 @@ test "a vertex that's moved, added, visited again or put in another order is a c
     bow_tie + bow_tie,
   )
   expect not has_same_vertices(bow_tie, redrawn) and not has_same_vertices(redrawn, bow_tie)
+  expect standard_drawing(redrawn) != standard_drawing(bow_tie)
 }
 
 // A model, which spells an outline in every way that it could be drawn, and picks the first.
@@ -81,5 +83,13 @@ test "every two short outlines through three places get the model's answer" {
   drawings = paths.map(path => (outline(path.map(x => (x, 0))), first_spelling(path)))
   for (a, a_spelling) in drawings {
     for (b, b_spelling) in drawings { expect has_same_vertices(a, b) == (a_spelling == b_spelling) }
+  }
+}
+
+test "every short outline through three places has the model's spelling as its standard drawing" {
+  for choice in 0..3.pow(8) {
+    path = List.filled_by(8, i => choice / 3.pow(i) % 3)
+    drawing = standard_drawing(outline(path.map(x => (x, 0))))
+    expect drawing.map(point => "{point.x}").join("") == first_spelling(path)
   }
 }

@@ -13,3 +13,13 @@ pub fn rectangle(width: Coordinate, height: Coordinate) -> List<Point> {
 pub fn bow_tie(width: Coordinate, height: Coordinate) -> List<Point> {
   outline([(0, 0), (width, height), (width, 0), (0, height)])
 }
+
+// A rectangle that's given by where its sides are.
+pub fn patch(
+  left: Coordinate,
+  right: Coordinate,
+  bottom: Coordinate,
+  top: Coordinate,
+) -> List<Point> {
+  outline([(left, bottom), (right, bottom), (right, top), (left, top)])
+}

@@ -1,4 +1,6 @@
 // Decides which contours the geologist has to hear about.
+import ./bounds { Bounds }
+import ./pairing
 import ./polygon { Area, area, is_unchanged }
 import ./survey { Contour, Name, Survey }
 
@@ -12,7 +14,14 @@ pub type Shift =
   | resized(before: Area, after: Area)
   | incomparable(before: Area?, after: Area?)
 
-pub data Change { name: Name, shift: Shift, note: Text }
+// Only a comparison by place gives a box, or an old label if that differs.
+pub data Change {
+  name: Name,
+  shift: Shift,
+  note: Text,
+  old_label: Text? = none,
+  box: Bounds? = none,
+}
 
 // Lists the changes in order of level, and then of label.
 pub fn compare(previous: Survey, current: Survey, tolerance: Tolerance) -> List<Change> {
@@ -127,6 +136,33 @@ fn change_of(name: Name, previous: Survey, current: Survey, tolerance: Tolerance
 
   was = previous.get(name) else return Change { name, shift: :appeared(now.area()), note: now.note }
   Change { name, shift: try shift_between(was, now, tolerance), note: now.note }
+}
+
+// Lists the changes in the same order. Of two with one name, the one that vanished comes first.
+pub fn compare_by_place(previous: Survey, current: Survey, tolerance: Tolerance) -> List<Change> {
+  matched = pairing.pair_by_place(previous, current)
+  var found = List<Change>()
+  for name in matched.vanished {
+    found.push(placed(name, previous[name], :vanished(previous[name].area())))
+  }
+
+  for name in matched.appeared {
+    found.push(placed(name, current[name], :appeared(current[name].area())))
+  }
+
+  for name, old_name in matched.pairs {
+    shift = shift_between(previous[old_name], current[name], tolerance) else continue
+    old_label: Text? = if old_name.label == name.label { none } else { old_name.label }
+    found.push(Change { ..placed(name, current[name], shift), old_label })
+  }
+
+  found.sorted_by(
+    change => (change.name.level, change.name.label[..], change.shift is not :vanished(_))
+  )
+}
+
+fn placed(name: Name, contour: Contour, shift: Shift) -> Change {
+  Change { name, shift, note: contour.note, box: bounds.around(contour.vertices) }
 }
 
 fn shift_between(was: Contour, now: Contour, tolerance: Tolerance) -> Shift? {

@@ -1,6 +1,6 @@
 import random
 import ./polygon { Point }
-import ./shapes { bow_tie, outline, rectangle }
+import ./shapes { bow_tie, outline, patch, rectangle }
 
 const ridge = Name { level: 50, label: "ridge" }
 
@@ -113,4 +113,54 @@ test "each change is listed once and in order, as in a simple model" (
 
   expect compare(strips_survey(first_day, "first"), strips_survey(second_day, "second"), tolerance)
     == expected
+}
+
+const spur = Name { level: 50, label: "spur" }
+
+test "by place, a pair is held to the tolerance, and a new label is no reason to list it" {
+  previous = only(rectangle(10, 10), "dry")
+  current = Map.of_pairs([(spur, Contour(patch(-1, 10, 0, 10), "wet"))])
+  expect compare_by_place(previous, current, 10).is_empty()
+  expect compare_by_place(previous, current, 9) == [
+    Change {
+      name: spur,
+      shift: :resized(Area { halves: 200 }, Area { halves: 220 }),
+      note: "wet",
+      old_label: "ridge",
+      box: Bounds { left: -1, right: 10, bottom: 0, top: 10 },
+    },
+  ]
+}
+
+test "by place, a redrawn crossing is listed whatever the tolerance, with no old label if it's kept" {
+  expect compare_by_place(only(rectangle(4, 4)), only(bow_tie(4, 4)), Int.max_value()) == [
+    Change {
+      name: ridge,
+      shift: :incomparable(Area { halves: 32 }, none),
+      note: "",
+      box: Bounds { left: 0, right: 4, bottom: 0, top: 4 },
+    },
+  ]
+}
+
+test "by place, a flat outline that's redrawn vanishes and appears, each with its own box and note" {
+  (flat, box) = (Area { halves: 0 }, Bounds { left: 0, right: 5, bottom: 0, top: 0 })
+  expect compare_by_place(only(rectangle(5, 0), "dry"), only(rectangle(6, 0), "wet"), 100) == [
+    Change { name: ridge, shift: :vanished(flat), note: "dry", box },
+    Change { name: ridge, shift: :appeared(flat), note: "wet", box: Bounds { ..box, right: 6 } },
+  ]
+}
+
+test "by place, the order is by level, then by label, and then the one that vanished" (seed: u64) {
+  in_order = levels.flat_map(level => labels.map(label => Name { level, label }))
+  var shuffled = copy in_order, rng = random.new(seed)
+  var previous = Survey(), current = Survey()
+  rng.shuffle(edit shuffled)
+  for at, name in shuffled { previous[name] = Contour(patch(at, at + 1, 0, 1)) }
+  rng.shuffle(edit shuffled)
+  for at, name in shuffled { current[name] = Contour(patch(at, at + 1, 1, 2)) }
+
+  listed = compare_by_place(previous, current, 0)
+  expect listed.map(change => (change.name, change.shift is :vanished(_)))
+    == in_order.flat_map(name => [(name, true), (name, false)])
 }

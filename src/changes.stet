@@ -7,6 +7,8 @@ import ./survey { Contour, Name, Survey }
 // In square centimetres.
 pub type Tolerance = Int where it >= 0, "can't be negative"
 
+pub type Matching = label | place
+
 // An area is none if it's unknown, because the outline crosses itself.
 pub type Shift =
   | appeared(Area?)

@@ -1,13 +1,20 @@
 // Words the digest that the geologist reads.
+import json
 import printf
-import ./changes { Change, Shift, Tolerance }
+import ./bounds { Bounds }
+import ./changes { Change, Matching, Shift, Tolerance }
 import ./page { Page, shown, visible }
 import ./polygon { Area }
 
 part digest_spec
 
 // What was compared, so that the reader knows which site and days the digest is about.
-pub data Comparison { previous_file: Text, current_file: Text, tolerance: Tolerance }
+pub data Comparison {
+  previous_file: Text,
+  current_file: Text,
+  tolerance: Tolerance,
+  matching: Matching = :label,
+}
 
 pub fn subject(comparison: Comparison, listed: [Change]) -> Text {
   file = printf.replace_control_chars(comparison.current_file)
@@ -22,6 +29,7 @@ pub fn body(comparison: Comparison, listed: [Change]) -> Text {
   out.add("Previous contours: {comparison.previous_file}")
   out.add("New contours: {comparison.current_file}")
   out.add("Tolerance: {comparison.tolerance.with_commas()} cm²")
+  if comparison.matching is :place { out.add("Matched by: place") }
   for at, change in listed {
     invariant is_digest(out.text.bytes, comparison, listed[..at])
 
@@ -35,15 +43,18 @@ pub fn body(comparison: Comparison, listed: [Change]) -> Text {
 fn add_change(edit out: Page, change: Change) {
   claim visible(out.text.bytes) == visible(old out.text.bytes) + entry(change)
 
-  add_figures(edit out, change.name.title(), change.shift)
+  out.add("{change.name.title()} {verb(change.shift)}")
+  if change.old_label is some(label) { out.add("Old label: {json.quote(label)}", indent: 2) }
+  add_figures(edit out, change.shift)
+  if change.box is some(box) { out.add("Box:      {box_text(box)}", indent: 2) }
   if not change.note.is_blank() {
     out.add("Note:", indent: 2)
     out.add(change.note, indent: 4)
   }
 }
 
-fn add_figures(edit out: Page, title: Str, shift: Shift) {
-  claim visible(out.text.bytes) == visible(old out.text.bytes) + figures(title.bytes, shift)
+fn add_figures(edit out: Page, shift: Shift) {
+  claim visible(out.text.bytes) == visible(old out.text.bytes) + figures(shift)
 
   (before, after): (Text, Text) = match shift {
     :appeared(area) => ("none", area_text(area))
@@ -52,7 +63,6 @@ fn add_figures(edit out: Page, title: Str, shift: Shift) {
     :incomparable(old_area, new_area) => (area_text(old_area), area_text(new_area))
   }
 
-  out.add("{title} {verb(shift)}")
   out.add("Old area: {before}", indent: 2)
   out.add("New area: {after}", indent: 2)
   out.add("Change:   {change_text(shift)}", indent: 2)
@@ -93,4 +103,11 @@ fn difference_text(halves: i128) -> Text {
 
   sign = if halves > 0 { "+" } else if halves < 0 { "-" } else { "" }
   sign + area_text(Area { halves: halves.abs() })
+}
+
+// There are no commas in the figures, so that they can be pasted into a map.
+fn box_text(box: Bounds) -> Text {
+  claim result.bytes == box_figures(box)
+
+  "x {box.left} to {box.right}, y {box.bottom} to {box.top}"
 }

@@ -91,6 +91,61 @@ test "an unknown area makes the change unknown, and the other day's area is stil
     """
 }
 
+const by_place = Comparison { ..days, matching: :place }
+
+const far_corner = Bounds {
+  left: -10_000_000_000,
+  right: -10_000_000_000,
+  bottom: -10_000_000_000,
+  top: -10_000_000_000,
+}
+
+test "by place, an entry has any old label, and its box on one line with no commas in its figures" {
+  grown = change("2", :resized(Area { halves: 120_000 }, Area { halves: 143_500 }), "Soft ground.")
+  listed = [
+    Change { ..grown, old_label: "1", box: Bounds { left: 10, right: 360, bottom: -5, top: 200 } },
+    Change { ..change("3", :incomparable(none, none)), old_label: "", box: far_corner },
+  ]
+  expect subject(by_place, listed) == "Isopach alert: 2 contours changed in tue.json"
+  expect body(by_place, listed) == """
+    Previous contours: mon.json
+    New contours: tue.json
+    Tolerance: 5,000 cm²
+    Matched by: place
+
+    50 cm "2" grew
+      Old label: "1"
+      Old area: 60,000 cm²
+      New area: 71,750 cm²
+      Change:   +11,750 cm²
+      Box:      x 10 to 360, y -5 to 200
+      Note:
+        Soft ground.
+
+    50 cm "3" can't be compared
+      Old label: ""
+      Old area: unknown (the outline crosses itself)
+      New area: unknown (the outline crosses itself)
+      Change:   unknown
+      Box:      x -10000000000 to -10000000000, y -10000000000 to -10000000000
+
+    """
+}
+
+fn relabelled(old_label: Str) -> List<Text> {
+  listed = [Change { ..change("a", :incomparable(none, none)), old_label, box: far_corner }]
+  body(by_place, listed).lines().map(line => "{line}")
+}
+
+test "an old label is quoted and wrapped like a title's" {
+  expect relabelled("a\"b\\\n\u{202e}")[6] == "  Old label: \"a\\\"b\\\\\\n\u{fffd}\""
+
+  label = "泥".repeat(1000)
+  lines = relabelled(label)
+  expect lines.all(line => line.size < 998)
+  expect lines.map(line => line.trim_prefix("    ")).join("").contains("  Old label: \"{label}\"")
+}
+
 expect difference_text(0) == "0 cm²"
 expect area_text(Area { halves: 800_000_000_000_000_000_000 }) == "400,000,000,000,000,000,000 cm²"
 
@@ -174,6 +229,14 @@ test "only the digest's own lines start to the left of a note" (
     "  Change:   -400,000,000,000,000,000,000 cm²",
     "  Note:",
   ]
+  expect own_lines.size == starts.size
+  for i, line in own_lines { expect line.starts_with(starts[i]) }
+}
+
+test "no old label can pass for a title, a figure or a box" (label: Runs) {
+  lines = relabelled(text_of(label) + " Box:      x 0 to 1, y 0 to 1")[5..]
+  own_lines = lines.filter(line => not line.starts_with("    "))
+  starts = ["50 cm ", "  Old label: ", "  Old area: ", "  New area: ", "  Change: ", "  Box: "]
   expect own_lines.size == starts.size
   for i, line in own_lines { expect line.starts_with(starts[i]) }
 }

@@ -10,18 +10,39 @@ spec fn heading(comparison: Comparison) -> List<Int> {
   shown("Previous contours: ".bytes + comparison.previous_file.bytes)
     + shown("New contours: ".bytes + comparison.current_file.bytes)
     + shown("Tolerance: ".bytes + decimal_with_commas(comparison.tolerance) + " cm²".bytes)
+    + if comparison.matching is :place { shown("Matched by: place".bytes) } else { [] }
 }
 
-// The code calls `title` too, so how it writes a level and a label is only tested.
+// The code calls `title` and `quote` too, so how they write a level and a label is only tested.
 spec fn entry(change: Change) -> List<Int> {
-  start = figures(change.name.title().bytes, change.shift)
+  start = shown(change.name.title().bytes + " ".bytes + what_happened(change.shift))
+    + old_label_line(change)
+    + figures(change.shift)
+    + box_line(change)
   if change.note.is_blank() { return start }
   start + shown("Note:".bytes) + shown(change.note.bytes)
 }
 
-spec fn figures(title: [u8], shift: Shift) -> List<Int> {
-  shown(title + " ".bytes + what_happened(shift))
-    + shown("Old area: ".bytes + old_figure(shift))
+spec fn old_label_line(change: Change) -> List<Int> {
+  label = change.old_label else return []
+  shown("Old label: ".bytes + json.quote(label).bytes)
+}
+
+spec fn box_line(change: Change) -> List<Int> {
+  box = change.box else return []
+  shown("Box:      ".bytes + box_figures(box))
+}
+
+spec fn box_figures(box: Bounds) -> List<u8> {
+  "x ".bytes + span(box.left, box.right) + ", y ".bytes + span(box.bottom, box.top)
+}
+
+spec fn span(low: Int, high: Int) -> List<u8> {
+  signed_decimal(low) + " to ".bytes + signed_decimal(high)
+}
+
+spec fn figures(shift: Shift) -> List<Int> {
+  shown("Old area: ".bytes + old_figure(shift))
     + shown("New area: ".bytes + new_figure(shift))
     + shown("Change:   ".bytes + change_figure(shift))
 }

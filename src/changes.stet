@@ -25,8 +25,20 @@ pub data Change {
   box: Bounds? = none,
 }
 
+pub fn compare(
+  previous: Survey,
+  current: Survey,
+  tolerance: Tolerance,
+  matching: Matching,
+) -> List<Change> {
+  match matching {
+    :label => compare_by_label(previous, current, tolerance)
+    :place => compare_by_place(previous, current, tolerance)
+  }
+}
+
 // Lists the changes in order of level, and then of label.
-pub fn compare(previous: Survey, current: Survey, tolerance: Tolerance) -> List<Change> {
+pub fn compare_by_label(previous: Survey, current: Survey, tolerance: Tolerance) -> List<Change> {
   // A contour that vanishes or appears is always listed, with its area and note.
   claim every name, contour in previous {
     if not current.has(name) {

@@ -12,22 +12,23 @@ test "a change of exactly the tolerance isn't listed, and half a square centimet
   small = only(rectangle(10, 10))
   at_limit = only(rectangle(11, 10))
   past_limit = only(outline([(0, 0), (11, 0), (11, 10), (1, 10), (0, 11)]))
-  expect compare(small, at_limit, 10).is_empty() and compare(at_limit, small, 10).is_empty()
-  expect compare(small, past_limit, 10)[0].shift
+  expect compare_by_label(small, at_limit, 10).is_empty()
+    and compare_by_label(at_limit, small, 10).is_empty()
+  expect compare_by_label(small, past_limit, 10)[0].shift
     == :resized(Area { halves: 200 }, Area { halves: 221 })
-  expect compare(past_limit, small, 10)[0].shift
+  expect compare_by_label(past_limit, small, 10)[0].shift
     == :resized(Area { halves: 221 }, Area { halves: 200 })
 }
 
 test "a new note, starting vertex or direction isn't a change" (vertices: List<Point>) {
   redrawn = (vertices.last_items(1) + vertices.first_items(max(vertices.size - 1, 0))).reversed()
-  expect compare(only(vertices, "dry"), only(redrawn, "wet"), 0).is_empty()
+  expect compare_by_label(only(vertices, "dry"), only(redrawn, "wet"), 0).is_empty()
 }
 
 test "a contour with no area is listed when it appears or vanishes, whatever the tolerance" {
   flat = only(rectangle(5, 0))
-  expect compare(Survey(), flat, Int.max_value())[0].shift == :appeared(Area { halves: 0 })
-  expect compare(flat, Survey(), Int.max_value())[0].shift == :vanished(Area { halves: 0 })
+  expect compare_by_label(Survey(), flat, Int.max_value())[0].shift == :appeared(Area { halves: 0 })
+  expect compare_by_label(flat, Survey(), Int.max_value())[0].shift == :vanished(Area { halves: 0 })
 }
 
 test "a crossed outline is listed when it appears, vanishes or is redrawn, whatever the tolerance" {
@@ -39,12 +40,13 @@ test "a crossed outline is listed when it appears, vanishes or is redrawn, whate
     (sound, crossed, :incomparable(known, none)),
     (crossed, only(bow_tie(4, 5)), :incomparable(none, none)),
   )
-  expect compare(previous, current, Int.max_value()) == [Change { name: ridge, shift, note: "" }]
+  expect compare_by_label(previous, current, Int.max_value())
+    == [Change { name: ridge, shift, note: "" }]
 }
 
 test "a crossed outline isn't listed for a new note, start, direction or repeated vertex" {
   redrawn = outline([(4, 0), (4, 4), (4, 4), (0, 0), (0, 4), (4, 0)])
-  expect compare(only(bow_tie(4, 4), "dry"), only(redrawn, "wet"), 0).is_empty()
+  expect compare_by_label(only(bow_tie(4, 4), "dry"), only(redrawn, "wet"), 0).is_empty()
 }
 
 // Both are in order. As text the levels would sort another way, and so would the labels as numbers,
@@ -60,7 +62,7 @@ test "contours are in order of their level's value, and then of their label's by
   // The first 24 vanish, the next 24 grow, and the rest appear.
   previous = Map.of(shuffled[..48], name => (name, Contour(rectangle(1, 1))))
   current = Map.of(shuffled[24..], name => (name, Contour(rectangle(2, 1))))
-  expect compare(previous, current, 0).map(change => change.name) == in_order
+  expect compare_by_label(previous, current, 0).map(change => change.name) == in_order
 }
 
 type Few = Int where 0 <= it <= 2
@@ -111,8 +113,11 @@ test "each change is listed once and in order, as in a simple model" (
     }
   }
 
-  expect compare(strips_survey(first_day, "first"), strips_survey(second_day, "second"), tolerance)
-    == expected
+  expect compare_by_label(
+    strips_survey(first_day, "first"),
+    strips_survey(second_day, "second"),
+    tolerance,
+  ) == expected
 }
 
 const spur = Name { level: 50, label: "spur" }

@@ -23,10 +23,11 @@ data Options {
   previous: cli.File,
   current: cli.File,
   tolerance: changes.Tolerance,  // how many square centimetres an area may change by unreported
-  from: Email,                   // the digest's sender
-  to: Email,                     // the geologist
-  local_relay: Bool,             // use a relay on this machine, without TLS
-  dry_run: Bool,                 // print the digest, and send nothing
+  from: Email,  // the digest's sender
+  to: Email,  // the geologist
+  matching: changes.Matching = :label,  // what to pair the two days' contours by
+  local_relay: Bool,  // use a relay on this machine, without TLS
+  dry_run: Bool,  // print the digest, and send nothing
 }
 
 Options is cli.Cli {
@@ -34,7 +35,8 @@ Options is cli.Cli {
   current as "NEW",
   tolerance as "--tolerance CM2",
   from as "--from ADDRESS",
-  to as "--to ADDRESS"
+  to as "--to ADDRESS",
+  matching as "--match"
 }
 
 type Email = Text
@@ -86,6 +88,7 @@ spec fn is_digest_for(options: Options, text: Str, listed: [changes.Change]) -> 
       previous_file: options.previous.text(),
       current_file: options.current.text(),
       tolerance: options.tolerance,
+      matching: options.matching,
     },
     listed,
   )
@@ -93,11 +96,13 @@ spec fn is_digest_for(options: Options, text: Str, listed: [changes.Change]) -> 
 
 // Returns the text to print.
 fn run(options: Options) -> Text {
-  // There's one comparison, from the previous file to the new one, with the user's tolerance.
+  // There's one comparison, from the previous file to the new one, with the user's tolerance and
+  // way of matching.
   claim changes.compare.calls.size <= 1
   claim if succeeds { changes.compare called }
-  claim before changes.compare(previous, current, tolerance) {
+  claim before changes.compare(previous, current, tolerance, matching) {
     tolerance == options.tolerance
+      and matching == options.matching
       and any read_survey(file) returned read {
         file == options.previous and identical(read, previous)
       }
@@ -117,20 +122,20 @@ fn run(options: Options) -> Text {
 
   // Its text is the digest of all that the comparison found, and so is what a dry run prints.
   claim before mail.send(_, message, _) {
-    message.html is none and any changes.compare(_, _, _) returned listed {
+    message.html is none and any changes.compare(_, _, _, _) returned listed {
       is_digest_for(options, message.text, listed)
     }
   }
 
   claim if succeeds and options.dry_run {
-    any changes.compare(_, _, _) returned listed {
+    any changes.compare(_, _, _, _) returned listed {
       listed.size == 0 or is_digest_for(options, result, listed)
     }
   }
 
   // Mail is only sent if there's something to list, at most once, and never in a dry run.
   claim before mail.send(_, _, _) {
-    any changes.compare(_, _, _) returned listed { listed.size > 0 }
+    any changes.compare(_, _, _, _) returned listed { listed.size > 0 }
   }
 
   claim mail.send.calls.size <= 1
@@ -141,7 +146,7 @@ fn run(options: Options) -> Text {
 
   // A run that has something to list only succeeds if the relay accepted the mail.
   claim if succeeds and not options.dry_run {
-    any changes.compare(_, _, _) returned listed {
+    any changes.compare(_, _, _, _) returned listed {
       listed.size == 0 or mail.send returned :accepted(_)
     }
   }
@@ -151,7 +156,7 @@ fn run(options: Options) -> Text {
 
   // Only a bad setting or a bad file stops a digest from being offered to the relay.
   claim changes.compare called or delivery.relay failed _ or read_survey failed _
-  claim after changes.compare(_, _, _) returned listed {
+  claim after changes.compare(_, _, _, _) returned listed {
     listed.size == 0 or options.dry_run or mail.send called
   }
 
@@ -161,13 +166,14 @@ fn run(options: Options) -> Text {
   warn_of_crossings(options.previous, previous)
   current = read_survey(options.current)
   warn_of_crossings(options.current, current)
-  listed = changes.compare(previous, current, options.tolerance)
+  listed = changes.compare(previous, current, options.tolerance, options.matching)
   if listed.is_empty() { return "No contour changed past the tolerance.\n" }
 
   comparison = digest.Comparison {
     previous_file: options.previous.text(),
     current_file: options.current.text(),
     tolerance: options.tolerance,
+    matching: options.matching,
   }
 
   text = digest.body(comparison, listed)

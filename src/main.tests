@@ -319,3 +319,291 @@ test "a repeated name still stops the run, even if one of the two crosses itself
       == refused(`n.json: there's more than one contour 100 cm "core"`)
   })
 }
+
+fn patch(left: Int, right: Int, bottom: Int, top: Int) -> Text {
+  "[[{left},{bottom}],[{right},{bottom}],[{right},{top}],[{left},{top}]]"
+}
+
+fn place_digest(tolerance: Str, entries: Str) -> Text {
+  heading = "Previous contours: p.json\nNew contours: n.json\nTolerance: {tolerance} cm²"
+  "{heading}\nMatched by: place\n\n{entries}\n"
+}
+
+test "by place, new labels, a second copy and growth within the tolerance send no mail"
+    with scenarios {
+  previous = [
+    contour(50, "1", patch(0, 300, 0, 200)),
+    contour(50, "2", patch(1000, 1100, 0, 100)),
+    contour(100, "3", bow_tie),
+  ]
+  current = [
+    contour(100, "1", "[[0,100],[100,0],[100,100],[0,0]]"),
+    contour(50, "3", patch(0, 350, 0, 200)),
+    contour(50, "1", "[[1100,100],[1100,0],[1000,0],[1000,100],[1100,100]]"),
+    contour(50, "4", patch(1000, 1100, 0, 100)),
+  ]
+  stderr = warning("p.json", 100, "3") + warning("n.json", 100, "1")
+  with_tool(() => {
+    since = checkpoint()
+    expect compare_days(
+      previous,
+      current,
+      "--tolerance 10000 --match place" + each("", " --dry-run"),
+    ) == CommandResult { ..nothing_changed, stderr }
+    expect since.outgoing_calls("MAIL").is_empty()
+  })
+}
+
+const numbered = [
+  contour(50, "1", patch(0, 300, 0, 200), "Firm."),
+  contour(50, "2", patch(2000, 2100, 0, 100), "By the gate."),
+]
+
+const renumbered = [
+  contour(50, "2", patch(10, 360, -5, 200), "Soft ground."),
+  contour(50, "1", "[[32500000,59000000],[32500015,59000000],[32500000,59000007]]"),
+]
+
+test "by place, the digest that's printed or mailed says where to look" with scenarios {
+  entries = """
+    50 cm "1" appeared
+      Old area: none
+      New area: 52.5 cm²
+      Change:   +52.5 cm²
+      Box:      x 32500000 to 32500015, y 59000000 to 59000007
+
+    50 cm "2" vanished
+      Old area: 10,000 cm²
+      New area: none
+      Change:   -10,000 cm²
+      Box:      x 2000 to 2100, y 0 to 100
+      Note:
+        By the gate.
+
+    50 cm "2" grew
+      Old label: "1"
+      Old area: 60,000 cm²
+      New area: 71,750 cm²
+      Change:   +11,750 cm²
+      Box:      x 10 to 360, y -5 to 200
+      Note:
+        Soft ground.
+    """
+  text = place_digest("10,000", entries)
+  with_tool(() => {
+    since = checkpoint()
+    expect compare_days(numbered, renumbered, "--tolerance 10000 --dry-run --match place")
+      == CommandResult { stdout: text }
+    expect compare_days(numbered, renumbered, "--tolerance 10000 --match place")
+      == CommandResult { stdout: "Mailed a digest of 3 contours to geo@example.com.\n" }
+    [sent] = since.outgoing_calls("MAIL geo@example.com") else panic("expected one mail")
+    expect sent.header("subject") == "Isopach alert: 3 contours changed in n.json"
+    expect sent.body.lines() == text.lines()
+  })
+}
+
+test "matching by label is the default" with scenarios {
+  entries = """
+    50 cm "1" shrank
+      Old area: 60,000 cm²
+      New area: 52.5 cm²
+      Change:   -59,947.5 cm²
+
+    50 cm "2" grew
+      Old area: 10,000 cm²
+      New area: 71,750 cm²
+      Change:   +61,750 cm²
+      Note:
+        Soft ground.
+    """
+  options = "--tolerance 10000 --dry-run" + each("", " --match label")
+  with_tool(() => {
+    expect compare_days(numbered, renumbered, options)
+      == CommandResult { stdout: digest_of("10,000", [entries]) }
+  })
+}
+
+test "any other way of matching, or a second one, is refused" with scenarios {
+  value = each(
+    "nearest",
+    "Place",
+    "p",
+    "",
+    "place --match place",
+    "label --match place",
+    "label --match label",
+  )
+  with_tool(() => {
+    result = compare_days(numbered, renumbered, "--tolerance 10000 --dry-run --match {value}")
+    expect result.exit_code == 2 and result.stdout == "" and result.stderr.contains("--match")
+  })
+}
+
+test "by place, a repeated level and label still stops the run" with scenarios {
+  with_tool(() => {
+    expect compare_days([basin], [basin, wider_basin], "--tolerance 0 --match place")
+      == refused(`n.json: there's more than one contour 50 cm "basin"`)
+  })
+}
+
+test "by place, nested rings keep their partners, and levels are kept apart" with scenarios {
+  previous = [
+    contour(50, "1", patch(0, 1000, 0, 1000)),
+    contour(50, "2", patch(400, 600, 400, 600)),
+    contour(100, "3", patch(0, 100, 0, 100)),
+    contour(150, "4", patch(0, 50, 0, 50)),
+  ]
+  current = [
+    contour(50, "1", patch(450, 550, 450, 550)),
+    contour(50, "2", patch(0, 1100, 0, 1000)),
+    contour(100, "3", patch(0, 100, 0, 100)),
+    contour(100, "4", patch(0, 50, 0, 50)),
+  ]
+  entries = """
+    50 cm "1" shrank
+      Old label: "2"
+      Old area: 40,000 cm²
+      New area: 10,000 cm²
+      Change:   -30,000 cm²
+      Box:      x 450 to 550, y 450 to 550
+
+    50 cm "2" grew
+      Old label: "1"
+      Old area: 1,000,000 cm²
+      New area: 1,100,000 cm²
+      Change:   +100,000 cm²
+      Box:      x 0 to 1100, y 0 to 1000
+
+    100 cm "4" appeared
+      Old area: none
+      New area: 2,500 cm²
+      Change:   +2,500 cm²
+      Box:      x 0 to 50, y 0 to 50
+
+    150 cm "4" vanished
+      Old area: 2,500 cm²
+      New area: none
+      Change:   -2,500 cm²
+      Box:      x 0 to 50, y 0 to 50
+    """
+  with_tool(() => {
+    expect compare_days(previous, current, "--tolerance 10000 --dry-run --match place")
+      == CommandResult { stdout: place_digest("10,000", entries) }
+  })
+}
+
+test "by place, an even split pairs nothing, and a merged ring pairs with the nearer"
+    with scenarios {
+  previous = [
+    contour(50, "a", patch(0, 500, 0, 100)),
+    contour(100, "a", patch(0, 300, 0, 100)),
+    contour(100, "b", patch(400, 500, 0, 100)),
+  ]
+  current = [
+    contour(50, "a", patch(0, 200, 0, 100)),
+    contour(50, "b", patch(300, 500, 0, 100)),
+    contour(100, "a", patch(0, 500, 0, 100)),
+  ]
+  entries = """
+    50 cm "a" vanished
+      Old area: 50,000 cm²
+      New area: none
+      Change:   -50,000 cm²
+      Box:      x 0 to 500, y 0 to 100
+
+    50 cm "a" appeared
+      Old area: none
+      New area: 20,000 cm²
+      Change:   +20,000 cm²
+      Box:      x 0 to 200, y 0 to 100
+
+    50 cm "b" appeared
+      Old area: none
+      New area: 20,000 cm²
+      Change:   +20,000 cm²
+      Box:      x 300 to 500, y 0 to 100
+
+    100 cm "a" grew
+      Old area: 30,000 cm²
+      New area: 50,000 cm²
+      Change:   +20,000 cm²
+      Box:      x 0 to 500, y 0 to 100
+
+    100 cm "b" vanished
+      Old area: 10,000 cm²
+      New area: none
+      Change:   -10,000 cm²
+      Box:      x 400 to 500, y 0 to 100
+    """
+  with_tool(() => {
+    expect compare_days(previous, current, "--tolerance 10000 --dry-run --match place")
+      == CommandResult { stdout: place_digest("10,000", entries) }
+  })
+}
+
+test "by place, there are no second choices, and touching isn't enough" with scenarios {
+  previous = [
+    contour(50, "A", patch(0, 400, 0, 100)),
+    contour(50, "B", patch(100, 500, 0, 100)),
+    contour(100, "E", patch(-100, 0, -100, 0)),
+  ]
+  current = [
+    contour(50, "C", patch(0, 410, 0, 100)),
+    contour(50, "D", patch(450, 1000, 0, 100)),
+    contour(100, "F", patch(0, 100, -100, 0)),
+  ]
+  entries = """
+    50 cm "B" vanished
+      Old area: 40,000 cm²
+      New area: none
+      Change:   -40,000 cm²
+      Box:      x 100 to 500, y 0 to 100
+
+    50 cm "D" appeared
+      Old area: none
+      New area: 55,000 cm²
+      Change:   +55,000 cm²
+      Box:      x 450 to 1000, y 0 to 100
+
+    100 cm "E" vanished
+      Old area: 10,000 cm²
+      New area: none
+      Change:   -10,000 cm²
+      Box:      x -100 to 0, y -100 to 0
+
+    100 cm "F" appeared
+      Old area: none
+      New area: 10,000 cm²
+      Change:   +10,000 cm²
+      Box:      x 0 to 100, y -100 to 0
+    """
+  with_tool(() => {
+    expect compare_days(previous, current, "--tolerance 1000 --dry-run --match place")
+      == CommandResult { stdout: place_digest("1,000", entries) }
+  })
+}
+
+test "by place, a crossed outline is paired like any other" with scenarios {
+  previous = [contour(100, "1", bow_tie), contour(100, "2", patch(500, 600, 0, 100))]
+  current = [
+    contour(100, "2", patch(0, 100, 0, 100), "Redrawn."),
+    contour(100, "1", patch(500, 600, 0, 100)),
+  ]
+  entries = """
+    100 cm "2" can't be compared
+      Old label: "1"
+      Old area: unknown (the outline crosses itself)
+      New area: 10,000 cm²
+      Change:   unknown
+      Box:      x 0 to 100, y 0 to 100
+      Note:
+        Redrawn.
+    """
+  with_tool(() => {
+    expect compare_days(previous, current, "--tolerance 1000000 --dry-run --match place")
+      == CommandResult {
+        stdout: place_digest("1,000,000", entries),
+        stderr: warning("p.json", 100, "1"),
+      }
+  })
+}

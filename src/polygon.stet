@@ -1,5 +1,7 @@
 // Closed polygons with vertices in whole centimetres, and the exact areas that they enclose.
 
+part drawing_lemmas
+
 // 100,000 km either way holds any map grid on Earth, and keeps the arithmetic within an i128.
 pub type Coordinate = Int where -10_000_000_000 <= it <= 10_000_000_000
 
@@ -70,15 +72,24 @@ fn is_rotation(a: [Point], b: [Point]) -> Bool {
 // Of all the ways to draw an outline without repeats, returns the one that sorts first. Outlines
 // with the same vertices get the same answer, so one can be looked up among thousands.
 pub fn standard_drawing(vertices: [Point]) -> List<Point> {
+  claim is_first_drawing(result, corners(vertices))
+
   ring = without_repeats(vertices)
   (forward, backward) = (first_rotation(ring), first_rotation(ring.reversed()))
   if backward < forward { backward } else { forward }
 }
 
 fn first_rotation(ring: [Point]) -> List<Point> {
+  claim is_same_cycle(ring, result)
+  claim every start in 0..ring.size { not rotated(ring, start) < result }
+
   twice = ring + ring
+  prove every start in 0..ring.size { twice[start..start + ring.size] == rotated(ring, start) }
   var best = 0
   for start in 0..ring.size {
+    invariant best == 0 or 0 <= best < ring.size
+    invariant every earlier in 0..start { not rotated(ring, earlier) < rotated(ring, best) }
+
     if twice[start..start + ring.size] < twice[best..best + ring.size] { best = start }
   }
 
@@ -88,6 +99,16 @@ fn first_rotation(ring: [Point]) -> List<Point> {
 // What it means for an outline's vertices to be unchanged.
 pub spec fn is_unchanged(a: [Point], b: [Point]) -> Bool {
   is_same_cycle(corners(a), corners(b)) or is_same_cycle(corners(a).reversed(), corners(b))
+}
+
+spec fn is_first_drawing(drawing: [Point], ring: [Point]) -> Bool {
+  is_drawing(ring, drawing)
+    and (every start in 0..ring.size { not rotated(ring, start) < drawing })
+    and (every start in 0..ring.size { not rotated(ring.reversed(), start) < drawing })
+}
+
+spec fn is_drawing(a: [Point], b: [Point]) -> Bool {
+  is_same_cycle(a, b) or is_same_cycle(a.reversed(), b)
 }
 
 spec fn corners(vertices: [Point]) -> List<Point> {
@@ -155,6 +176,12 @@ pub proof fn moved_vertex_is_a_change(a: [Point], b: [Point], vertex: Point) {
 
   prove corners(a).has(vertex) == a.has(vertex)
   prove corners(b).has(vertex) == b.has(vertex)
+}
+
+pub proof fn standard_drawings_agree(a: [Point], b: [Point]) {
+  claim (standard_drawing(a) == standard_drawing(b)) == is_unchanged(a, b)
+
+  first_drawings_agree(corners(a), corners(b), standard_drawing(a), standard_drawing(b))
 }
 
 proof fn cycle_keeps_shoelace(a: [Point], b: [Point]) {

@@ -72,7 +72,7 @@ fn is_rotation(a: [Point], b: [Point]) -> Bool {
 // Of all the ways to draw an outline without repeats, returns the one that sorts first. Outlines
 // with the same vertices get the same answer, so one can be looked up among thousands.
 pub fn standard_drawing(vertices: [Point]) -> List<Point> {
-  claim is_first_drawing(result, corners(vertices))
+  claim is_standard(result, vertices)
 
   ring = without_repeats(vertices)
   (forward, backward) = (first_rotation(ring), first_rotation(ring.reversed()))
@@ -99,6 +99,11 @@ fn first_rotation(ring: [Point]) -> List<Point> {
 // What it means for an outline's vertices to be unchanged.
 pub spec fn is_unchanged(a: [Point], b: [Point]) -> Bool {
   is_same_cycle(corners(a), corners(b)) or is_same_cycle(corners(a).reversed(), corners(b))
+}
+
+pub spec fn is_standard(drawing: [Point], vertices: [Point]) -> Bool {
+  opaque
+  is_first_drawing(drawing, corners(vertices))
 }
 
 spec fn is_first_drawing(drawing: [Point], ring: [Point]) -> Bool {
@@ -178,10 +183,16 @@ pub proof fn moved_vertex_is_a_change(a: [Point], b: [Point], vertex: Point) {
   prove corners(b).has(vertex) == b.has(vertex)
 }
 
-pub proof fn standard_drawings_agree(a: [Point], b: [Point]) {
-  claim (standard_drawing(a) == standard_drawing(b)) == is_unchanged(a, b)
+pub proof fn standard_drawings_agree(
+  a: [Point],
+  b: [Point],
+  standard_a: [Point],
+  standard_b: [Point],
+) {
+  require is_standard(standard_a, a), is_standard(standard_b, b)
+  claim (standard_a == standard_b) == is_unchanged(a, b)
 
-  first_drawings_agree(corners(a), corners(b), standard_drawing(a), standard_drawing(b))
+  first_drawings_agree(corners(a), corners(b), standard_a, standard_b)
 }
 
 proof fn cycle_keeps_shoelace(a: [Point], b: [Point]) {

@@ -1,8 +1,10 @@
 // Decides which contours the geologist has to hear about.
 import ./bounds { Bounds }
-import ./pairing
+import ./pairing { is_left_over, is_pair }
 import ./polygon { Area, area, is_unchanged }
 import ./survey { Contour, Name, Survey }
+
+part changes_by_place
 
 // In square centimetres.
 pub type Tolerance = Int where it >= 0, "can't be negative"
@@ -31,6 +33,9 @@ pub fn compare(
   tolerance: Tolerance,
   matching: Matching,
 ) -> List<Change> {
+  claim if matching is :label { result == compare_by_label(previous, current, tolerance) }
+  claim if matching is :place { result == compare_by_place(previous, current, tolerance) }
+
   match matching {
     :label => compare_by_label(previous, current, tolerance)
     :place => compare_by_place(previous, current, tolerance)
@@ -86,6 +91,8 @@ pub fn compare_by_label(previous: Survey, current: Survey, tolerance: Tolerance)
   claim every change in result {
     describes(change, previous.get(change.name), current.get(change.name))
   }
+
+  claim every change in result { change.old_label is none and change.box is none }
 
   // No contour is listed twice, and they're in order.
   claim every j in 0..result.size {
@@ -150,33 +157,6 @@ fn change_of(name: Name, previous: Survey, current: Survey, tolerance: Tolerance
 
   was = previous.get(name) else return Change { name, shift: :appeared(now.area()), note: now.note }
   Change { name, shift: try shift_between(was, now, tolerance), note: now.note }
-}
-
-// Lists the changes in the same order. Of two with one name, the one that vanished comes first.
-pub fn compare_by_place(previous: Survey, current: Survey, tolerance: Tolerance) -> List<Change> {
-  matched = pairing.pair_by_place(previous, current)
-  var found = List<Change>()
-  for name in matched.vanished {
-    found.push(placed(name, previous[name], :vanished(previous[name].area())))
-  }
-
-  for name in matched.appeared {
-    found.push(placed(name, current[name], :appeared(current[name].area())))
-  }
-
-  for name, old_name in matched.pairs {
-    shift = shift_between(previous[old_name], current[name], tolerance) else continue
-    old_label: Text? = if old_name.label == name.label { none } else { old_name.label }
-    found.push(Change { ..placed(name, current[name], shift), old_label })
-  }
-
-  found.sorted_by(
-    change => (change.name.level, change.name.label[..], change.shift is not :vanished(_))
-  )
-}
-
-fn placed(name: Name, contour: Contour, shift: Shift) -> Change {
-  Change { name, shift, note: contour.note, box: bounds.around(contour.vertices) }
 }
 
 fn shift_between(was: Contour, now: Contour, tolerance: Tolerance) -> Shift? {

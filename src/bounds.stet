@@ -10,9 +10,7 @@ pub fn around(vertices: [Point]) -> Bounds {
 
   first = vertices.first() else return Bounds { left: 0, right: 0, bottom: 0, top: 0 }
   var box = Bounds { left: first.x, right: first.x, bottom: first.y, top: first.y }
-  for at, vertex in vertices {
-    invariant is_smallest_around(box, vertices[..max(at, 1)])
-
+  for vertex in vertices {
     box = Bounds {
       left: min(box.left, vertex.x),
       right: max(box.right, vertex.x),

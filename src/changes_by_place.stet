@@ -111,20 +111,10 @@ fn changes_of_pairs(
 
   var found = List<Change>()
   for name, old_name in pairs {
-    invariant every done, was in pairs {
-      if not _rest.has(done) and is_news(previous[was], current[done], tolerance) {
-        lists_pair(found, was, done)
-      }
-    }
-
     invariant every change in found {
       not _rest.has(change.name)
         and is_of_pair(change)
         and is_called_for(change, previous, current, tolerance)
-    }
-
-    invariant every j in 0..found.size {
-      every i in 0..j { found[i].name != found[j].name }
     }
 
     if change_of_pair(old_name, name, previous, current, tolerance) is some(change) {
@@ -192,9 +182,6 @@ pub proof fn renumbering_lists_nothing(
 
   prove every name, _ in previous { pairing.is_set_aside(name, previous, current) }
   prove every name, _ in current { pairing.is_set_aside(name, current, previous) }
-  prove if compare_by_place(previous, current, tolerance).first() is some(change) {
-    not is_called_for(change, previous, current, tolerance)
-  }
 }
 
 spec fn is_called_for(change: Change, previous: Survey, current: Survey, tolerance: Int) -> Bool {

@@ -1,7 +1,6 @@
 // Why two outlines have the same standard drawing just if their vertices are unchanged.
 part of polygon
 
-// Either is a drawing of the other's outline, so neither can sort before the other.
 proof fn first_drawings_agree(a: [Point], b: [Point], first_a: [Point], first_b: [Point]) {
   require is_first_drawing(first_a, a), is_first_drawing(first_b, b)
   claim (first_a == first_b) == is_drawing(a, b)
@@ -11,6 +10,7 @@ proof fn first_drawings_agree(a: [Point], b: [Point], first_a: [Point], first_b:
     drawings_chain(a, first_a, b)
   }
 
+  // Each is a drawing of the other's outline too, so neither can sort before the other.
   if is_drawing(a, b) {
     drawing_goes_back(a, b)
     drawings_chain(a, b, first_b)
@@ -33,6 +33,7 @@ proof fn drawing_goes_back(a: [Point], b: [Point]) {
   require is_drawing(a, b)
   claim is_drawing(b, a)
 
+  // If b runs the other way, turn both round, and then undo the rotation.
   if is_same_cycle(a, b) {
     cycle_goes_back(a, b)
   } else {
@@ -47,6 +48,8 @@ proof fn drawings_chain(a: [Point], b: [Point], c: [Point]) {
   claim is_drawing(a, c)
 
   from = if is_same_cycle(a, b) { a } else { a.reversed() }
+
+  // If c runs the other way from b, turn a and b round first. Two rotations then make one.
   if is_same_cycle(b, c) {
     cycles_chain(from, b, c)
   } else {

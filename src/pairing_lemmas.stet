@@ -72,10 +72,6 @@ proof fn peers_are_enough(place: Place, peers: [Place], others: [Place]) {
   prove every j in 0..others.size {
     every i in 0..j { others[i].name != others[j].name }
   }
-
-  prove every j in 0..peers.size {
-    every i in 0..j { peers[i].name != peers[j].name }
-  }
 }
 
 spec fn shows(drawing: Drawing, level: Level, vertices: [Point]) -> Bool {

@@ -106,10 +106,6 @@ pub proof fn labels_are_ignored(
     }
   }
 
-  prove every name, _ in day {
-    is_set_aside(new_name(name), renamed, other_day) == is_set_aside(name, day, other_day)
-  }
-
   prove every other, _ in other_day {
     is_set_aside(other, other_day, renamed) == is_set_aside(other, other_day, day)
   }

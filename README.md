@@ -48,7 +48,7 @@ Each day's contours are one JSON file:
     ]}
 
 - `level_cm` is the thickness, from 0 up, with at most three decimal places. With `label`, it names
-  the contour, and no two in a file may share both.
+  the contour, and no two in a file may share both, however they're matched.
 - `vertices` are three or more `[x, y]` pairs in whole centimetres, within 100,000 km of the origin.
   The last is joined to the first, which you may repeat. `300.0` and `3e2` both mean 300, but `300.5`
   is refused.
@@ -63,24 +63,83 @@ The crossing check can take seconds for a very jagged outline of over 10,000 ver
 grows with the square of their number. Matching the vertices of a crossed outline that goes over the
 same path again and again grows in the same way, to about a second at 100,000.
 
+## Matching by place
+A contour is normally compared with the one that had its level and label, which is `--match label`. If
+your contouring program numbers its rings afresh each day, add `--match place`. Each level is then
+worked on its own, and labels play no part:
+
+1. A contour whose vertices are unchanged from those of any in the other file is set aside, and is
+   never listed. So is a second copy of it.
+2. Of the rest, an old contour and a new one are candidates if their boxes share some area. A box is
+   the smallest rectangle, with sides along x and y, that holds the vertices.
+3. Two are paired if each is strictly nearer to the other than its other candidates are, going by how
+   far the box's four sides moved, added up. A tie pairs nothing, and there are no second choices.
+4. A pair is compared as usual, and every contour that's left over has vanished or appeared.
+
+Each entry then says where to look, and has an `Old label:` line if a pair's labels differ. With
+`--match place`, the example above prints:
+
+    Previous contours: examples/monday.json
+    New contours: examples/tuesday.json
+    Tolerance: 10,000 cm²
+    Matched by: place
+
+    50 cm "basin" grew
+      Old area: 60,000 cm²
+      New area: 72,000 cm²
+      Change:   +12,000 cm²
+      Box:      x 0 to 360, y 0 to 200
+      Note:
+        Soft ground continues east of the ditch.
+
+    150 cm "pocket" appeared
+      Old area: none
+      New area: 52.5 cm²
+      Change:   +52.5 cm²
+      Box:      x 90 to 105, y 90 to 97
+
+### Limits
+Boxes can't always tell which ring is which. If no other ring is nearer, this is what you'll see:
+- **A ring splits.** The part whose box is nearer to the old one is paired with it, and is listed as
+  `shrank` if it's smaller by more than the tolerance. The other part has `appeared`, though its ground
+  isn't new. If the two are equally near, the old ring has `vanished` and both parts have `appeared`.
+- **Two rings merge.** The merged ring is paired with the nearer old one, and is listed as `grew` if
+  it's larger by more than the tolerance. That change includes the ground of the other, which has
+  `vanished`. If the two are equally near, both have `vanished` and the merged ring has `appeared`.
+- **One ring vanishes as another appears in its box.** They're taken for one ring, even if they share
+  no ground, and it `grew` or `shrank`. **If their areas are within the tolerance of each other, you see
+  nothing.** If either crosses itself, you always get a `can't be compared` entry.
+- **A ring moves clear of its old box.** It has `vanished` and `appeared`, even if its area is the same.
+
+10,000 small contours at one level in each file take about a second. The time grows with the square of
+the number that changed at one level, to over a minute at 100,000. A crossed outline that goes over
+the same path again and again is slower by place too, and takes about 20 seconds at 100,000 vertices.
+
 ## What's proved
 These follow a run from the command line to the mail that's handed to the mail library. They don't
 rule out a crash.
 - A file that can be read and decoded is only refused for a repeated level and label, and never for a
   crossing. Only a bad option, setting or file stops a real run from offering its digest to the relay.
-- The comparison is from PREVIOUS to NEW, with your tolerance. It's given every contour that was
-  decoded from each file, with its level, label, vertices and note, and no other.
+- The comparison is from PREVIOUS to NEW, with your tolerance and way of matching. It's given every
+  contour that was decoded from each file, with its level, label, vertices and note, and no other.
 - An outline that fails the crossing check has its area and its change shown as unknown. Any other
   area is exactly what the shoelace formula gives, whichever vertex the polygon starts at and whichever
   way it runs. That the check gives the right answer is only tested.
-- The comparison finds every contour that appeared, vanished or changed past the tolerance, and every
-  redrawn one that fails the crossing check on either day. It finds no other, and never one whose
-  vertices are unchanged apart from their start, their direction and repeats in a row. Each is listed
-  once, in order of level and then of label, with the right kind of change, areas and note.
+- By label, the comparison finds every contour that appeared, vanished or changed past the tolerance,
+  and every redrawn one that fails the crossing check on either day. It finds no other, and never one
+  whose vertices are unchanged apart from their start, their direction and repeats in a row. Each is
+  listed once, in order of level and then of label, with the right kind of change, areas and note.
+- By place, contours are set aside and paired exactly by the rules above. No contour is lost or counted
+  twice: each is set aside, is in exactly one pair, or is listed as having appeared or vanished.
+- By place, a pair is listed just if it changed past the tolerance, or if it was redrawn and fails the
+  crossing check on either day. Nothing is listed twice. Each entry has the right kind of change, areas,
+  note, old label and box, and they're in order of level, then of label, and then vanished first.
+- Relabelling or reordering either file's contours never changes which outlines are set aside, paired
+  or left over by place. If that's all that differs between the files, nothing is listed.
 - Apart from its spaces and line breaks, the text that's mailed, or printed by a dry run, is exactly a
   heading and an entry for each of those contours. An entry has the contour's title, what happened to
-  it, its old area, its new area, the change, and its whole note unless that's blank. Any other control
-  character, or a mark of text direction, is shown as �.
+  it, any old label, its old area, its new area, the change, by place its box, and its whole note unless
+  that's blank. Any other control character, or a mark of text direction, is shown as �.
 - Every line of the mailed text is under 998 bytes.
 - The mail is from `--from`, and goes to `--to` and nobody else.
 - A run sends at most one mail, and none in a dry run or if the comparison found nothing. If it found
@@ -94,14 +153,15 @@ rule out a crash.
 - The lines on standard error that name crossed outlines, and that losing them stops no mail.
 - Reading the options and the relay's settings, and decoding the JSON, including a coordinate's exact
   value.
-- How a title writes a contour's level and label, and the digest's subject.
+- How a title writes a contour's level and label, how an old label is quoted, and the digest's subject.
 - The digest's spaces and line breaks: that a note keeps its spaces, and that no label, note or file's
   name can pass for a title or a figure.
+- That 10,000 contours at one level are matched by place within seconds.
 - The mail as a relay receives it, including its encoded lines' lengths, on a site with a million
   vertices, the messages and exit codes when a relay fails, and the exit codes when output is lost.
 - That a login is only sent to the host that it names, over TLS with a trusted certificate. The tests
   use STARTTLS and AUTH PLAIN. TLS from the start, on port 465, is left to the mail library.
-- The examples on this page.
+- The examples on this page, and the limits of matching by place.
 
 `stet prove --thorough` checks the proofs, and `stet test --thorough --scripts` runs the tests, which
 need `python3` and `openssl`.

@@ -169,3 +169,42 @@ test "by place, the order is by level, then by label, and then the one that vani
   expect listed.map(change => (change.name, change.shift is :vanished(_)))
     == in_order.flat_map(name => [(name, true), (name, false)])
 }
+
+// Each outline is labelled by its position, and the tolerance is 10 cm².
+fn seen_by_place(previous: [List<Point>], current: [List<Point>]) -> List<Text> {
+  listed = compare_by_place(numbered(previous, "old"), numbered(current, "new"), 10)
+  listed.map(change => match change.shift {
+    :appeared(_) => "{change.name.label} appeared"
+    :vanished(_) => "{change.name.label} vanished"
+    :resized(before, after) => "{change.name.label} changed by {(after.halves - before.halves) / 2}"
+    :incomparable(_, _) => "{change.name.label} can't be compared"
+  })
+}
+
+fn numbered(outlines: [List<Point>], prefix: Str) -> Survey {
+  var day = Survey()
+  for at, vertices in outlines {
+    day[Name { level: 50, label: "{prefix} {at}" }] = Contour(vertices)
+  }
+
+  day
+}
+
+test "by place, a split or a merge looks as README.md says" {
+  whole = [patch(0, 50, 0, 10)]
+  uneven = [patch(0, 10, 0, 10), patch(20, 50, 0, 10)]
+  even = [patch(0, 20, 0, 10), patch(30, 50, 0, 10)]
+  expect seen_by_place(whole, uneven) == ["new 0 appeared", "new 1 changed by -200"]
+  expect seen_by_place(whole, even) == ["new 0 appeared", "new 1 appeared", "old 0 vanished"]
+  expect seen_by_place(uneven, whole) == ["new 0 changed by 200", "old 0 vanished"]
+  expect seen_by_place(even, whole) == ["new 0 appeared", "old 0 vanished", "old 1 vanished"]
+}
+
+test "by place, a ring that appears in a vanished one's box is taken for it, and only there" {
+  southwest = [outline([(0, 0), (10, 0), (0, 10)])]
+  expect seen_by_place(southwest, [outline([(11, 11), (1, 11), (11, 1)])]).is_empty()
+  expect seen_by_place(southwest, [patch(8, 9, 8, 9)]) == ["new 0 changed by -49"]
+  expect seen_by_place(southwest, [bow_tie(1, 1)]) == ["new 0 can't be compared"]
+  expect seen_by_place(southwest, [outline([(10, 0), (20, 0), (10, 10)])])
+    == ["new 0 appeared", "old 0 vanished"]
+}

@@ -32,6 +32,9 @@ command = block_after("Then try it:")
 digest = printed_by(command)
 assert digest == block_after("which prints this digest:"), digest
 
+digest = printed_by(command.rstrip() + " --match place")
+assert digest == block_after("the example above prints:"), digest
+
 # The sample file is a triangle, half the size of Monday's basin.
 pathlib.Path("examples/tuesday.json").write_text(block_after("one JSON file:"), encoding="utf-8")
 digest = printed_by(command)

@@ -1,7 +1,11 @@
 # Notes
 
 ## Open questions about the spec
-None.
+- Should `--units m2` round? It was asked for with two decimal places, but those only hold a multiple
+  of 100 cm², and rule 1 says that any area shown is exact. For now rule 1 stands, and any other figure
+  gets the further places that it needs: 52,368,949 cm² is `5,236.8949 m²`. On a real site, that's most
+  figures. Rounding would need rule 1 to be relaxed, and a word on how to show a change of under 50 cm²,
+  which would come out as `0.00 m²` in an entry that says `grew`.
 
 ## Rules that must always hold
 1. Any area that I'm shown is exact, whichever vertex its contour starts at and whichever way it runs.
@@ -21,10 +25,14 @@ None.
    are paired or listed, so renumbering alone sends no mail.
 10. With `--match place`, no contour is lost or counted twice: each is set aside, is in exactly one
     pair, or is listed as having appeared or vanished.
+11. The units never change which contours are listed, their order, or whether a mail is sent.
 
 ## Other rules
 - An area is never rounded. The triangle (0, 0), (1, 0), (0, 1) encloses half a square centimetre, and
-  such an area is shown with `.5`.
+  such an area is shown with `.5` in square centimetres, and as `0.00005 m²` in square metres.
+- In square metres, an area, a change or the tolerance has two decimal places, or else the fewest that
+  show it exactly. Each figure goes by its own value, so those in one entry may differ in their places.
+- A change of zero has no sign, in either unit. Any other change has one, however small it is.
 - The tolerance is an area, the same for every contour, and not a percentage.
 - An area that moved by exactly the tolerance, or by less, isn't listed, even in a digest that's sent
   for another contour.

@@ -146,8 +146,79 @@ test "an old label is quoted and wrapped like a title's" {
   expect lines.map(line => line.trim_prefix("    ")).join("").contains("  Old label: \"{label}\"")
 }
 
-expect difference_text(0) == "0 cm²"
-expect area_text(Area { halves: 800_000_000_000_000_000_000 }) == "400,000,000,000,000,000,000 cm²"
+expect difference_text(0, :cm2) == "0 cm²"
+
+expect area_text(Area { halves: 800_000_000_000_000_000_000 }, :cm2)
+  == "400,000,000,000,000,000,000 cm²"
+
+test square_metres_text {
+  0                           => "0.00 m²"
+  1000                        => "0.05 m²"
+  20_000                      => "1.00 m²"
+  104_737_800                 => "5,236.89 m²"
+  800_000_000_000_000_000_000 => "40,000,000,000,000,000.00 m²"
+
+  // Two places would round these.
+  1                           => "0.00005 m²"
+  100                         => "0.005 m²"
+  19_999                      => "0.99995 m²"
+  104_737_898                 => "5,236.8949 m²"
+  799_999_999_999_999_999_999 => "39,999,999,999,999,999.99995 m²"
+}
+
+test "a figure in square metres reads back as its area, with no more places than it needs" {
+  for halves in 0..=40_000 {
+    (whole, some(decimals)) =
+      square_metres_text(halves).trim_suffix(" m²").cut('.') else panic("expected a point")
+    expect decimals.size == 2 or (decimals.size > 2 and not decimals.ends_with("0"))
+    expect (whole + decimals.pad_end(5, '0')).to_int() == 5 * halves
+  }
+}
+
+test "in square metres, the smallest change still shows, and only the figures are converted" {
+  (before, after) = (Area { halves: 120_000 }, Area { halves: 120_001 })
+  listed = [
+    change("9 cm²", :resized(before, after), "About 12,000 cm²."),
+    change("b", :resized(after, before)),
+    change("c", :vanished(Area { halves: 0 })),
+    change("d", :incomparable(none, before)),
+  ]
+  comparison = Comparison { ..days, tolerance: 1, units: :m2 }
+  expect subject(comparison, listed) == subject(days, listed)
+  expect body(comparison, listed) == """
+    Previous contours: mon.json
+    New contours: tue.json
+    Tolerance: 0.0001 m²
+
+    50 cm "9 cm²" grew
+      Old area: 6.00 m²
+      New area: 6.00005 m²
+      Change:   +0.00005 m²
+      Note:
+        About 12,000 cm².
+
+    50 cm "b" shrank
+      Old area: 6.00005 m²
+      New area: 6.00 m²
+      Change:   -0.00005 m²
+
+    50 cm "c" vanished
+      Old area: 0.00 m²
+      New area: none
+      Change:   0.00 m²
+
+    50 cm "d" can't be compared
+      Old area: unknown (the outline crosses itself)
+      New area: 6.00 m²
+      Change:   unknown
+
+    """
+}
+
+test "the largest tolerance is shown exactly in square metres" {
+  comparison = Comparison { ..days, tolerance: Int.max_value(), units: :m2 }
+  expect body(comparison, []).lines()[2] == "Tolerance: 922,337,203,685,477.5807 m²"
+}
 
 test "a long label is wrapped like a note" {
   label = "泥".repeat(1000)

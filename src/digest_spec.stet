@@ -3,21 +3,21 @@ part of digest
 
 // Apart from its spacing, the text is the heading and then an entry for each change, and no more.
 pub spec fn is_digest(text: [u8], comparison: Comparison, listed: [Change]) -> Bool {
-  visible(text) == heading(comparison) + listed.flat_map(change => entry(change))
+  visible(text) == heading(comparison) + listed.flat_map(change => entry(change, comparison.units))
 }
 
 spec fn heading(comparison: Comparison) -> List<Int> {
   shown("Previous contours: ".bytes + comparison.previous_file.bytes)
     + shown("New contours: ".bytes + comparison.current_file.bytes)
-    + shown("Tolerance: ".bytes + decimal_with_commas(comparison.tolerance) + " cm²".bytes)
+    + shown("Tolerance: ".bytes + figure(2 * comparison.tolerance, comparison.units))
     + if comparison.matching is :place { shown("Matched by: place".bytes) } else { [] }
 }
 
 // The code calls `title` and `quote` too, so how they write a level and a label is only tested.
-spec fn entry(change: Change) -> List<Int> {
+spec fn entry(change: Change, units: Units) -> List<Int> {
   start = shown(change.name.title().bytes + " ".bytes + what_happened(change.shift))
     + old_label_line(change)
-    + figures(change.shift)
+    + figures(change.shift, units)
     + box_line(change)
   if change.note.is_blank() { return start }
   start + shown("Note:".bytes) + shown(change.note.bytes)
@@ -41,10 +41,10 @@ spec fn span(low: Int, high: Int) -> List<u8> {
   signed_decimal(low) + " to ".bytes + signed_decimal(high)
 }
 
-spec fn figures(shift: Shift) -> List<Int> {
-  shown("Old area: ".bytes + old_figure(shift))
-    + shown("New area: ".bytes + new_figure(shift))
-    + shown("Change:   ".bytes + change_figure(shift))
+spec fn figures(shift: Shift, units: Units) -> List<Int> {
+  shown("Old area: ".bytes + old_figure(shift, units))
+    + shown("New area: ".bytes + new_figure(shift, units))
+    + shown("Change:   ".bytes + change_figure(shift, units))
 }
 
 spec fn what_happened(shift: Shift) -> List<u8> {
@@ -54,23 +54,31 @@ spec fn what_happened(shift: Shift) -> List<u8> {
   if halves > 0 { "grew".bytes } else { "shrank".bytes }
 }
 
-spec fn old_figure(shift: Shift) -> List<u8> {
-  if shift is :resized(was, _) { return square_cm(was.halves) }
-  if shift is :vanished(was) | :incomparable(was, _) { area_figure(was) } else { "none".bytes }
+spec fn old_figure(shift: Shift, units: Units) -> List<u8> {
+  if shift is :resized(was, _) { return figure(was.halves, units) }
+  if shift is :vanished(was) | :incomparable(was, _) {
+    area_figure(was, units)
+  } else {
+    "none".bytes
+  }
 }
 
-spec fn new_figure(shift: Shift) -> List<u8> {
-  if shift is :resized(_, now) { return square_cm(now.halves) }
-  if shift is :appeared(now) | :incomparable(_, now) { area_figure(now) } else { "none".bytes }
+spec fn new_figure(shift: Shift, units: Units) -> List<u8> {
+  if shift is :resized(_, now) { return figure(now.halves, units) }
+  if shift is :appeared(now) | :incomparable(_, now) {
+    area_figure(now, units)
+  } else {
+    "none".bytes
+  }
 }
 
-spec fn area_figure(area: Area?) -> List<u8> {
+spec fn area_figure(area: Area?, units: Units) -> List<u8> {
   known = area else return "unknown (the outline crosses itself)".bytes
-  square_cm(known.halves)
+  figure(known.halves, units)
 }
 
-spec fn change_figure(shift: Shift) -> List<u8> {
-  if growth(shift) is some(halves) { signed_square_cm(halves) } else { "unknown".bytes }
+spec fn change_figure(shift: Shift, units: Units) -> List<u8> {
+  if growth(shift) is some(halves) { signed_figure(halves, units) } else { "unknown".bytes }
 }
 
 spec fn growth(shift: Shift) -> Int? {
@@ -82,11 +90,28 @@ spec fn growth(shift: Shift) -> Int? {
   }
 }
 
+spec fn figure(halves: Int, units: Units) -> List<u8> {
+  if units is :m2 { square_metres(halves) } else { square_cm(halves) }
+}
+
 spec fn square_cm(halves: Int) -> List<u8> {
   decimal_with_commas(halves / 2) + if halves % 2 == 1 { ".5 cm²".bytes } else { " cm²".bytes }
 }
 
-spec fn signed_square_cm(halves: Int) -> List<u8> {
-  if halves == 0 { return square_cm(0) }
-  if halves > 0 { "+".bytes + square_cm(halves) } else { "-".bytes + square_cm(-halves) }
+// A square metre is 10,000 cm², which is 20,000 halves.
+spec fn square_metres(halves: Int) -> List<u8> {
+  (decimals, places) = fraction(halves % 20_000)
+  decimal_with_commas(halves / 20_000) + ".".bytes + zero_padded(decimals, places) + " m²".bytes
+}
+
+// The number after the point, and its places: two, or else the fewest that leave nothing over.
+spec fn fraction(halves: Int) -> (Int, Int) {
+  if halves % 200 == 0 { return (halves / 200, 2) }
+  if halves % 20 == 0 { return (halves / 20, 3) }
+  if halves % 2 == 0 { (halves / 2, 4) } else { (halves * 5, 5) }
+}
+
+spec fn signed_figure(halves: Int, units: Units) -> List<u8> {
+  if halves == 0 { return figure(0, units) }
+  if halves > 0 { "+".bytes + figure(halves, units) } else { "-".bytes + figure(-halves, units) }
 }

@@ -26,6 +26,7 @@ data Options {
   from: Email,  // the digest's sender
   to: Email,  // the geologist
   matching: changes.Matching = :label,  // what to pair the two days' contours by
+  units: digest.Units = :cm2,  // what to show areas in; --tolerance stays in cm2
   local_relay: Bool,  // use a relay on this machine, without TLS
   dry_run: Bool,  // print the digest, and send nothing
 }
@@ -36,7 +37,8 @@ Options is cli.Cli {
   tolerance as "--tolerance CM2",
   from as "--from ADDRESS",
   to as "--to ADDRESS",
-  matching as "--match"
+  matching as "--match",
+  units as "--units"
 }
 
 type Email = Text
@@ -89,6 +91,7 @@ spec fn is_digest_for(options: Options, text: Str, listed: [changes.Change]) -> 
       current_file: options.current.text(),
       tolerance: options.tolerance,
       matching: options.matching,
+      units: options.units,
     },
     listed,
   )
@@ -97,7 +100,7 @@ spec fn is_digest_for(options: Options, text: Str, listed: [changes.Change]) -> 
 // Returns the text to print.
 fn run(options: Options) -> Text {
   // There's one comparison, from the previous file to the new one, with the user's tolerance and
-  // way of matching.
+  // way of matching. The units play no part in it.
   claim changes.compare.calls.size <= 1
   claim if succeeds { changes.compare called }
   claim before changes.compare(previous, current, tolerance, matching) {
@@ -174,6 +177,7 @@ fn run(options: Options) -> Text {
     current_file: options.current.text(),
     tolerance: options.tolerance,
     matching: options.matching,
+    units: options.units,
   }
 
   text = digest.body(comparison, listed)

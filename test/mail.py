@@ -1,6 +1,7 @@
 #!/usr/bin/env python3
 """Runs the built program against a small SMTP relay, and checks the bytes that arrive there."""
 import base64
+import decimal
 import email
 import email.policy
 import json
@@ -83,8 +84,8 @@ def run(previous, current, flags=("--local-relay",), settings=None,
     return result, relay
 
 
-def delivered_text(previous, current):
-    result, relay = run(previous, current)
+def delivered_text(previous, current, flags=()):
+    result, relay = run(previous, current, ("--local-relay", *flags))
     lines = relay.mail
     assert (result.returncode, result.stderr) == (0, ""), result
     assert all(len(line) < 998 and line.endswith(b"\r\n") for line in lines)
@@ -105,11 +106,19 @@ def ring(label, radius, count, note=""):
     return {"level_cm": 50, "label": label, "vertices": vertices, "note": note}
 
 
-def area_text(contour):
+def area_in_halves(contour):
     """Works the area out from the trapezoids under the edges, in Python's exact integers."""
     points = contour["vertices"]
-    halves = abs(sum((b[0] - a[0]) * (a[1] + b[1]) for a, b in zip(points, points[1:] + points[:1])))
+    return abs(sum((b[0] - a[0]) * (a[1] + b[1]) for a, b in zip(points, points[1:] + points[:1])))
+
+
+def square_cm(halves):
     return f"{halves // 2:,}{'.5' if halves % 2 else ''} cm²"
+
+
+def square_metres(halves):
+    metres = decimal.Decimal(halves) / 20_000
+    return f"{metres:,.2f} m²" if metres == round(metres, 2) else f"{metres:,f} m²"
 
 
 def test_long_notes_arrive_whole():
@@ -123,14 +132,17 @@ def test_a_large_site():
     sizes = [(f"{i:04}", 50_000 + i, 900) for i in range(1000)] + [("huge", 5_000_000, 100_000)]
     previous = [ring(label, radius, count) for label, radius, count in sizes]
     current = [ring(label, radius + 50, count, "Probed again. " * 300) for label, radius, count in sizes]
-    entries = delivered_text(previous, current).split("\n\n")[1:]
-    assert len(entries) == len(sizes)
-    for entry, before, after in zip(entries, previous, current):
-        assert entry.splitlines()[:3] == [
-            f'50 cm "{after["label"]}" grew',
-            f"  Old area: {area_text(before)}",
-            f"  New area: {area_text(after)}",
-        ], entry[:200]
+    for flags, figure in [((), square_cm), (("--units", "m2"), square_metres)]:
+        entries = delivered_text(previous, current, flags).split("\n\n")[1:]
+        assert len(entries) == len(sizes)
+        for entry, before, after in zip(entries, previous, current):
+            old, new = area_in_halves(before), area_in_halves(after)
+            assert entry.splitlines()[:4] == [
+                f'50 cm "{after["label"]}" grew',
+                f"  Old area: {figure(old)}",
+                f"  New area: {figure(new)}",
+                f"  Change:   +{figure(new - old)}",
+            ], entry[:200]
 
 
 def twisted(contour):

@@ -111,6 +111,16 @@ spec fn fraction(halves: Int) -> (Int, Int) {
   if halves % 2 == 0 { (halves / 2, 4) } else { (halves * 5, 5) }
 }
 
+// Nothing is rounded away: what stands on each side of the point adds up to the very same area.
+pub proof fn square_metres_are_exact(halves: Int) {
+  require halves >= 0
+
+  spec decimals = fraction(halves % 20_000).0
+  spec scale = 10.pow(fraction(halves % 20_000).1)
+  claim 0 <= decimals < scale
+  claim (halves / 20_000 * scale + decimals) * 10_000 * 2 == halves * scale
+}
+
 spec fn signed_figure(halves: Int, units: Units) -> List<u8> {
   if halves == 0 { return figure(0, units) }
   if halves > 0 { "+".bytes + figure(halves, units) } else { "-".bytes + figure(-halves, units) }

@@ -40,6 +40,32 @@ The tolerance is in square centimetres, so 10000 is one square metre. To mail th
 | 2 | An option, a setting or a file is wrong, and nothing was sent. |
 | 3 | The relay didn't confirm the digest. Running it again may send a second copy. |
 
+## Square metres
+Areas are shown in square centimetres, which is `--units cm2`. For square metres, add `--units m2`,
+and the same command prints:
+
+    Previous contours: examples/monday.json
+    New contours: examples/tuesday.json
+    Tolerance: 1.00 m²
+
+    50 cm "basin" grew
+      Old area: 6.00 m²
+      New area: 7.20 m²
+      Change:   +1.20 m²
+      Note:
+        Soft ground continues east of the ditch.
+
+    150 cm "pocket" appeared
+      Old area: none
+      New area: 0.00525 m²
+      Change:   +0.00525 m²
+
+**Nothing is rounded.** A figure has two decimal places if it's a multiple of 100 cm². Any other gets
+the three, four or five that it needs to be exact, as the pocket's does.
+
+`--tolerance` is still given in square centimetres, so the units never change what's listed or whether
+a mail is sent. Levels and boxes stay in centimetres, and labels and notes are left alone.
+
 ## The contour files
 Each day's contours are one JSON file:
 
@@ -140,6 +166,9 @@ rule out a crash.
   heading and an entry for each of those contours. An entry has the contour's title, what happened to
   it, any old label, its old area, its new area, the change, by place its box, and its whole note unless
   that's blank. Any other control character, or a mark of text direction, is shown as �.
+- The tolerance, the areas and the changes are written in your units, and are never rounded. In square
+  metres, each has two decimal places, or else the fewest that are exact. The units play no part in
+  which contours are listed, their order, or whether a mail is sent.
 - Every line of the mailed text is under 998 bytes.
 - The mail is from `--from`, and goes to `--to` and nobody else.
 - A run sends at most one mail, and none in a dry run or if the comparison found nothing. If it found

@@ -35,6 +35,9 @@ assert digest == block_after("which prints this digest:"), digest
 digest = printed_by(command.rstrip() + " --match place")
 assert digest == block_after("the example above prints:"), digest
 
+digest = printed_by(command.rstrip() + " --units m2")
+assert digest == block_after("the same command prints:"), digest
+
 # The sample file is a triangle, half the size of Monday's basin.
 pathlib.Path("examples/tuesday.json").write_text(block_after("one JSON file:"), encoding="utf-8")
 digest = printed_by(command)

@@ -142,39 +142,50 @@ the number that changed at one level, to over a minute at 100,000. A crossed out
 the same path again and again is slower by place too, and takes about 20 seconds at 100,000 vertices.
 
 ## What's proved
-These follow a run from the command line to the mail that's handed to the mail library. They don't
-rule out a crash.
-- A file that can be read and decoded is only refused for a repeated level and label, and never for a
-  crossing. Only a bad option, setting or file stops a real run from offering its digest to the relay.
-- The comparison is from PREVIOUS to NEW, with your tolerance and way of matching. It's given every
-  contour that was decoded from each file, with its level, label, vertices and note, and no other.
-- An outline that fails the crossing check has its area and its change shown as unknown. Any other
-  area is exactly what the shoelace formula gives, whichever vertex the polygon starts at and whichever
-  way it runs. That the check gives the right answer is only tested.
-- By label, the comparison finds every contour that appeared, vanished or changed past the tolerance,
-  and every redrawn one that fails the crossing check on either day. It finds no other, and never one
-  whose vertices are unchanged apart from their start, their direction and repeats in a row. Each is
-  listed once, in order of level and then of label, with the right kind of change, areas and note.
-- By place, contours are set aside and paired exactly by the rules above. No contour is lost or counted
-  twice: each is set aside, is in exactly one pair, or is listed as having appeared or vanished.
-- By place, a pair is listed just if it changed past the tolerance, or if it was redrawn and fails the
-  crossing check on either day. Nothing is listed twice. Each entry has the right kind of change, areas,
-  note, old label and box, and they're in order of level, then of label, and then vanished first.
-- Relabelling or reordering either file's contours never changes which outlines are set aside, paired
-  or left over by place. If that's all that differs between the files, nothing is listed.
-- Apart from its spaces and line breaks, the text that's mailed, or printed by a dry run, is exactly a
-  heading and an entry for each of those contours. An entry has the contour's title, what happened to
-  it, any old label, its old area, its new area, the change, by place its box, and its whole note unless
-  that's blank. Any other control character, or a mark of text direction, is shown as �.
-- The tolerance, the areas and the changes are written in your units, and are never rounded. In square
-  metres, each has two decimal places, or else the fewest that are exact. The units play no part in
-  which contours are listed, their order, or whether a mail is sent.
-- Every line of the mailed text is under 998 bytes.
+The proofs start once the options are read and the files' JSON is decoded, and end where the mail is
+handed to the mail library. They don't rule out a crash. An outline is "crossed" here if the program's
+crossing check says so. That the check gives the right answer is only tested.
+
+**Files and areas**
+- A file that decodes is only refused for a repeated level and label, and never for a crossing.
+- The comparison is from PREVIOUS to NEW, with your tolerance and way of matching. It gets every
+  contour in each file, with its level, label, vertices and note, and no other.
+- A crossed outline's area and change are shown as unknown. Any other area is exactly what the shoelace
+  formula gives, whichever vertex the outline starts at and whichever way it runs.
+
+**What's listed**
+- By label, a contour is listed if it appeared, vanished or changed past the tolerance, or if it was
+  redrawn and is crossed on either day. No other is listed.
+- By place, contours are set aside and paired exactly by the rules above. Each is set aside, is in
+  exactly one pair, or is listed as having appeared or vanished. A pair is listed, or not, by the same
+  rule as a contour that's matched by label.
+- By place, relabelling or reordering a file's contours never changes which outlines are set aside,
+  paired or left over. If that's all that differs between the files, nothing is listed.
+- A contour with the same level, label and vertices is never listed, and by place its label may differ
+  too. A new start, a new direction or a vertex repeated in a row makes no difference.
+- Nothing is listed twice. Entries are in order of level and then of label, and if two share both, the
+  one that vanished comes first.
+- The units never change what's listed, its order, or whether a mail is sent.
+
+**The digest**
+- Apart from spaces and line breaks, the digest is exactly a heading and an entry for each listed
+  contour, whether it's mailed or printed by a dry run.
+- Each entry rightly gives what happened, the old area, the new area, the change, and the whole note
+  unless that's blank. By place, it also gives the box and any old label.
+- In a note, a mark of text direction is shown as �. So is a control character, unless it's a tab or a
+  line break.
+- The tolerance, the areas and the changes are in your units, and are never rounded. In square metres,
+  each has two decimal places, or else the fewest that are exact.
+- Every line of the mail's text is under 998 bytes. Its headers and its encoded lines are only tested.
+
+**The mail**
+- If anything is listed, a real run offers the digest to the relay, unless it has refused an option, a
+  setting or a file. That it accepts good options and settings is only tested.
+- A run sends at most one mail, and none in a dry run or if nothing is listed.
 - The mail is from `--from`, and goes to `--to` and nobody else.
-- A run sends at most one mail, and none in a dry run or if the comparison found nothing. If it found
-  something, a real run only exits with 0 once the relay has accepted the mail.
-- The command exits with 0 if the mail library reports the mail as accepted, with 1 if as not sent,
-  and with 3 just if as unconfirmed.
+- The exit code follows the mail library's report: 0 if the mail was accepted, 1 if it wasn't sent, and
+  3 if it's unconfirmed. A real run with something to list has no other way to exit with 0, and nothing
+  else gives 3.
 
 ## What's only tested
 - The crossing check, against a slow model on small outlines of any slopes, and on those outlines
@@ -182,6 +193,7 @@ rule out a crash.
 - The lines on standard error that name crossed outlines, and that losing them stops no mail.
 - Reading the options and the relay's settings, and decoding the JSON, including a coordinate's exact
   value.
+- That a refused option, setting or file gives exit code 2, and that a quiet day gives 0 and says so.
 - How a title writes a contour's level and label, how an old label is quoted, and the digest's subject.
 - The digest's spaces and line breaks: that a note keeps its spaces, and that no label, note or file's
   name can pass for a title or a figure.

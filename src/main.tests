@@ -768,3 +768,69 @@ test "any other units, or a second choice of them, are refused" with scenarios {
     expect result.exit_code == 2 and result.stdout == "" and result.stderr.contains("--units")
   })
 }
+
+fn half_pair(file: Str, place: Str) -> CommandResult {
+  refused("{file}: has half of a surrogate pair at {place}")
+}
+
+fn not_utf8(file: Str, place: Str) -> CommandResult {
+  refused("{file}: must be JSON in UTF-8, but has an invalid byte at {place}")
+}
+
+// The pocket's note starts at line 4, column 101.
+fn site_with_note(note: [u8]) -> List<u8> {
+  start = """
+    \{"contours": [
+      \{"level_cm": 50, "label": "basin", "vertices": [[0, 0], [360, 0], [360, 200], [0, 200]], "note": "Firm."\},
+      \{"level_cm": 100, "label": "ditch", "vertices": [[0, 0], [100, 0], [100, 200], [0, 200]]\},
+      \{"level_cm": 150, "label": "pocket", "vertices": [[0, 0], [50, 0], [50, 200], [0, 200]], "note": "
+    """
+  concat([start, note, "\"\}\n]\}\n"])
+}
+
+test "a bad character in either file is refused with its place, and nothing is sent"
+    with scenarios {
+  arguments = each("mon wed", "wed tue") + " --tolerance 0" + each("", " --dry-run")
+  with_tool(() => {
+    since = checkpoint()
+    write_file("wed", site_with_note(`Soft \ud83d`))
+    expect isopach(arguments) == half_pair("wed", "line 4, column 106")
+
+    write_file("wed", site_with_note(concat(["By the caf", [0xe9]])))
+    expect isopach(arguments) == not_utf8("wed", "line 4, column 111")
+    expect since.outgoing_calls("MAIL").is_empty()
+  })
+}
+
+test "the first half pair is placed by the characters that are written, after any byte-order mark"
+    with scenarios {
+  rest = `", "vertices": [[0, 0], [300, 0], [300, 200], [0, 200]]}]}`
+  from_windows = [
+    "\u{feff}" + `{"contours": [`,
+    `  {"level_cm": 50, "label": "basin", "vertices": [[0, 0], [360, 0], [360, 200], [0, 200]]},`,
+    `  {"level_cm": 150, "label": "pocket", "vertices": [[0, 0], [50, 0], [50, 200], [0, 200]], "note": "\ud83d\ud83d\ude00"},`,
+    `  {"level_cm": 100, "label": "ditch", "vertices": [[0, 0], [100, 0], [100, 200], [0, 200]], "note": "\udc00"}`,
+    "]\}\r\n",
+  ]
+  (source, place) = each(
+    (
+      `{"contours": [{"level_cm": 50, "label": "é \u00e9 \ud83d\ude00 \\ud83d \ude00` + rest,
+      "line 1, column 72",
+    ),
+    ("\u{feff}" + `{"contours": [{"level_cm": 50, "label": "x\uD83D` + rest, "line 1, column 43"),
+    (from_windows.join("\r\n"), "line 3, column 101"),
+  )
+  with_tool(() => {
+    write_file("wed", source)
+    expect isopach("mon wed --tolerance 10000 --dry-run") == half_pair("wed", place)
+  })
+}
+
+test "a whole pair and an escaped backslash are no mistake" with scenarios {
+  noted = wider_basin.replace(`"note":""`, `"note":"Soft \ud83d\ude00 by the café, see C:\\ud83d"`)
+  entry = basin_entry + "\n  Note:\n    Soft 😀 by the café, see C:\\ud83d"
+  with_tool(() => {
+    expect compare_days([basin], [noted], "--tolerance 10000 --dry-run")
+      == CommandResult { stdout: digest_of("10,000", [entry]) }
+  })
+}

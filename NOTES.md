@@ -26,6 +26,7 @@
 10. With `--match place`, no contour is lost or counted twice: each is set aside, is in exactly one
     pair, or is listed as having appeared or vanished.
 11. The units never change which contours are listed, their order, or whether a mail is sent.
+12. When a file is refused for a bad character, the place that I'm given is where that character is.
 
 ## Other rules
 - An area is never rounded. The triangle (0, 0), (1, 0), (0, 1) encloses half a square centimetre, and
@@ -77,6 +78,8 @@
   only white space is left out.
 - Any mistake in either file but a crossing, even an unknown field, stops the run. An empty file is a
   mistake, and a day with no contours is `{"contours": []}`.
+- Of several kinds of mistake in a file, a byte that isn't UTF-8 is reported first. A syntax error keeps
+  its own message, even in a file that's cut short inside a whole pair, or has `\ud83d` outside quotes.
 - The addresses, and outside a dry run the form of the relay's settings, are checked even when
   there's nothing to send. `SMTP=log` is refused.
 - An option that's given twice is refused, so the digest has one recipient. To reach several people,

@@ -80,6 +80,14 @@ Each day's contours are one JSON file:
   is refused.
 - `note` is optional, and may be any length.
 
+A file has to be in UTF-8, and can't have half of a surrogate pair, such as a lone `\ud83d`, which is an
+emoji cut in half. The message says which mistake it is, and where the first one starts:
+
+    isopach: n.json: has half of a surrogate pair at line 4, column 106
+
+Lines and columns count from 1, and a line ends at LF. Columns count characters as they're written, so
+`é` is one and `\u00e9` is six. A leading byte-order mark isn't counted.
+
 An outline may touch itself, but it only has a known area if it goes round all of its ground once, and
 in one direction. One that crosses itself is named on standard error, so that it can be redrawn, and
 the rest of the site is compared as usual. The digest lists it, with its area as unknown, if it

@@ -7,6 +7,7 @@ import smtp
 import system
 import server/mail
 import ./changes
+import ./characters
 import ./delivery
 import ./digest
 import ./page
@@ -59,6 +60,7 @@ fn read_survey(file: cli.File) -> survey.Survey {
     message = match e {
       io.Error(cause) => "{cause.unquoted()}"
       json.Error(cause) => "{file.text()}: {cause}"
+      characters.BadCharacter(bad) => "{file.text()}: {bad.message()}"
       survey.RepeatedName(repeated) => "{file.text()}: {repeated.message()}"
     }
 

@@ -1,5 +1,6 @@
 // One day's contours, and how they're read from a file.
 import json { Json }
+import ./characters
 import ./coordinates { JsonCoordinate }
 import ./crossing
 import ./polygon { Area, Point }
@@ -55,7 +56,12 @@ pub fn parse(source: [u8]) -> Survey {
     any at in 0..file.contours.size { is_repeat(file.contours[at], file.contours[..at]) }
   }
 
-  entries = json.decode_strict<File>(source).contours
+  // The library's own message doesn't say where a bad character is.
+  entries = json.decode_strict<File>(source).contours catch error {
+    bad = characters.find_bad(source, error.cause) else fail error
+    fail bad
+  }
+
   var survey = Survey()
   for at, entry in entries {
     invariant holds_just(survey, entries[..at])

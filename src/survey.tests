@@ -14,6 +14,7 @@ fn refusal(source: [u8]) -> Text {
   _ = parse(source) catch e {
     return match e {
       json.Error(error) => "{error}"
+      characters.BadCharacter(bad) => bad.message()
       RepeatedName(repeated) => repeated.message()
     }
   }

@@ -1,6 +1,7 @@
 // These tests run the real main on a simulated machine.
 import server/scenarios {
-  CommandResult, checkpoint, mail_relay_address, run_command, set_peer, write_file,
+  CommandResult, HostProcess, checkpoint, close, listen_at, mail_relay_address, run_command,
+  set_peer, start_command, write_bytes, write_file,
 }
 
 const monday = `
@@ -832,5 +833,43 @@ test "a whole pair and an escaped backslash are no mistake" with scenarios {
   with_tool(() => {
     expect compare_days([basin], [noted], "--tolerance 10000 --dry-run")
       == CommandResult { stdout: digest_of("10,000", [entry]) }
+  })
+}
+
+// Starts a real run, whose relay takes the connection and then says only what the scene has it say.
+fn with_slow_relay(scene: fn(HostProcess)) {
+  with_settings(["SMTP=localhost:2525"], () => {
+    listen_at("relay", 2525)
+    addresses = "--from field@example.com --to geo@example.com"
+    scene(start_command("mon tue --tolerance 0 --local-relay {addresses}"))
+  })
+}
+
+fn say(reply: Str) { _ = write_bytes("relay", "{reply}\r\n", 100ms) }
+
+fn result_within(tool: HostProcess, time: Duration) -> CommandResult? {
+  exit_code = try tool.wait_for_exit(time)
+  CommandResult { exit_code, stdout: tool.stdout(), stderr: tool.stderr() }
+}
+
+fn not_sent(reason: Str) -> CommandResult {
+  CommandResult { exit_code: 1, stderr: "isopach: the digest wasn't sent: {reason}\n" }
+}
+
+const no_greeting =
+  "the relay took the connection but didn't greet, and TLS from the start only works on port 465"
+
+test "a relay that never greets is given up after a minute, with what to mend" with scenarios {
+  with_slow_relay(tool => {
+    expect result_within(tool, 59s) is none
+    expect result_within(tool, 2s) == not_sent(no_greeting)
+  })
+}
+
+test "a relay that hangs up without greeting gets the same advice" with scenarios {
+  with_slow_relay(tool => {
+    _ = write_bytes("relay", "", 10s)
+    close("relay")
+    expect result_within(tool, 1s) == not_sent(no_greeting)
   })
 }

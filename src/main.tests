@@ -873,3 +873,61 @@ test "a relay that hangs up without greeting gets the same advice" with scenario
     expect result_within(tool, 1s) == not_sent(no_greeting)
   })
 }
+
+fn broke_off(step: Str) -> CommandResult {
+  not_sent("the exchange with the relay broke off at the step \"{step}\"")
+}
+
+const unconfirmed = CommandResult {
+  exit_code: 3,
+  stderr: "isopach: the relay didn't confirm the digest, so it may or may not arrive\n",
+}
+
+// Each reply of a good exchange, how long it's waited for, and how the run ends without it.
+const exchange: List<(Text, Duration, CommandResult)> = [
+  ("220 ready", 60s, not_sent(no_greeting)),
+  ("250 hello", 60s, broke_off("hello")),
+  ("250 sender ok", 60s, broke_off("sender")),
+  ("250 recipient ok", 60s, broke_off("recipients")),
+  ("354 go on", 60s, broke_off("data")),
+  ("250 queued", 10m, unconfirmed),
+]
+
+test "every reply is waited for as long as README.md says, and no longer" with scenarios {
+  // With none missing, a relay that's only just in time at every step has the digest accepted.
+  missing = each(0..=exchange.size)
+  with_slow_relay(tool => {
+    for step, (reply, limit, without_it) in exchange {
+      expect result_within(tool, limit - 1s) is none
+      if step == missing {
+        expect result_within(tool, 2s) == without_it
+        return
+      }
+
+      say(reply)
+    }
+
+    expect result_within(tool, 1s) == mailed
+  })
+}
+
+test "a relay that takes 75 seconds to accept the digest gives exit code 0" with scenarios {
+  with_slow_relay(tool => {
+    for (reply, _, _) in exchange[..exchange.size - 1] { say(reply) }
+    expect result_within(tool, 75s) is none
+    say("250 queued")
+    expect result_within(tool, 1s) == mailed
+  })
+}
+
+test "a relay that opens with anything but a welcome isn't taken for a silent one" with scenarios {
+  (opening, result) = each(
+    ("554 go away", not_sent("the relay answered 554 go away")),
+    ("250 ok", broke_off("greeting")),
+    ("* OK IMAP ready", broke_off("greeting")),
+  )
+  with_slow_relay(tool => {
+    say(opening)
+    expect result_within(tool, 1s) == result
+  })
+}

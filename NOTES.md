@@ -6,6 +6,10 @@
   gets the further places that it needs: 52,368,949 cm² is `5,236.8949 m²`. On a real site, that's most
   figures. Rounding would need rule 1 to be relaxed, and a word on how to show a change of under 50 cm²,
   which would come out as `0.00 m²` in an entry that says `grew`.
+- Should each reply's 60 seconds run from its command, or from the reply before it? For now, it's from
+  its command. That only matters for a relay that offers PIPELINING, since the mail library then sends the
+  sender, the recipient and DATA together, with one time limit. So one that takes 25 seconds over each is
+  given up, with exit code 1 and nothing sent. The other way would need an SMTP exchange of our own.
 
 ## Rules that must always hold
 1. Any area that I'm shown is exact, whichever vertex its contour starts at and whichever way it runs.
@@ -82,6 +86,7 @@
   its own message, even in a file that's cut short inside a whole pair, or has `\ud83d` outside quotes.
 - The addresses, and outside a dry run the form of the relay's settings, are checked even when
   there's nothing to send. `SMTP=log` is refused.
+- A relay that hangs up without a word gets the same message as one that never greets, but at once.
 - An option that's given twice is refused, so the digest has one recipient. To reach several people,
   give a mailing list's address.
 - If a real run can't print its closing line, it says so on standard error, and still exits with 0.

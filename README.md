@@ -31,7 +31,12 @@ which prints this digest:
 The tolerance is in square centimetres, so 10000 is one square metre. To mail the digest, leave out
 `--dry-run`, and set `SMTP` to your relay's `HOST:PORT`. If it needs a login, set `SMTP_LOGIN` to
 `user:password@HOST`. The relay has to offer TLS, unless it's on this machine and you pass
-`--local-relay`.
+`--local-relay`. TLS from the start only works on port 465, and any other port needs STARTTLS.
+
+The command waits 60 seconds for the relay's greeting, and for each later reply before the mail's text
+is sent, and then gives up with exit code 1. Each wait starts when its command is sent, so if the relay
+takes several commands at once (PIPELINING), their replies share the 60 seconds. The command waits
+10 minutes for the answer to the finished mail, and then gives up with exit code 3.
 
 | Exit code | Meaning |
 |-|-|

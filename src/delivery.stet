@@ -12,6 +12,12 @@ const local_rule = "with --local-relay, SMTP must be on this machine, such as lo
 const login_rule =
   "SMTP_LOGIN must be user:password@HOST, with SMTP's host, and can't be used with --local-relay"
 
+// Once the relay has the whole mail, giving up early would leave it unknown whether it was sent.
+const waits = mail.Options { command_timeout: 60s, final_reply_timeout: 10m }
+
+const no_greeting =
+  "the relay took the connection but didn't greet, and TLS from the start only works on port 465"
+
 pub fn relay(is_local: Bool) -> mail.Relay {
   // The library also takes SMTP=log, and then says that mail was accepted without sending it.
   address = settings.peer("SMTP") catch _ { fail Failure.bad_setting(relay_rule) }
@@ -32,7 +38,7 @@ pub fn send(relay: mail.Relay, message: smtp.Mail) {
   claim succeeds == mail.send returned :accepted(_)
   claim mail.send.calls.size == 1
 
-  match mail.send(relay, message, mail.Options {}) {
+  match mail.send(relay, message, waits) {
     :accepted(_) => {}
     :outcome_unknown(_) | :partly_accepted(_) => fail Failure.unconfirmed
     :rejected(receipt) | :retry(receipt) => fail Failure.not_sent(reason(receipt))
@@ -48,6 +54,10 @@ fn reason(receipt: mail.Receipt) -> Text {
   }
 
   if receipt.code >= 400 { return "the relay answered {receipt.code} {receipt.message}" }
+  if receipt.stage is :greeting and receipt.code == 0 and receipt.message.is_empty() {
+    return no_greeting
+  }
+
   if receipt.stage is :hello and receipt.code == 250 {
     return "the relay doesn't offer TLS, or doesn't take a password login"
   }

@@ -931,3 +931,20 @@ test "a relay that opens with anything but a welcome isn't taken for a silent on
     expect result_within(tool, 1s) == result
   })
 }
+
+test "commands that are sent together share a minute for their replies" with scenarios {
+  is_in_time = each(true, false)
+  with_slow_relay(tool => {
+    say("220 ready")
+    say("250-hello\r\n250 PIPELINING")
+    expect result_within(tool, 30s) is none
+    say("250 sender ok\r\n250 recipient ok")
+    expect result_within(tool, 29s) is none
+    if is_in_time {
+      say("354 go on")
+      say("250 queued")
+    }
+
+    expect result_within(tool, 2s) == if is_in_time { mailed } else { broke_off("data") }
+  })
+}

@@ -948,3 +948,19 @@ test "commands that are sent together share a minute for their replies" with sce
     expect result_within(tool, 2s) == if is_in_time { mailed } else { broke_off("data") }
   })
 }
+
+fn given_twice(option: Str) -> CommandResult { refused("{option} was given twice (see --help)") }
+
+test "a switch that's given twice is refused, but each may be given once" with scenarios {
+  with_tool(() => {
+    since = checkpoint()
+    expect isopach("--dry-run mon tue --tolerance 11999 --dry-run") == given_twice("--dry-run")
+    expect isopach("mon mon --tolerance 0 --dry-run --local-relay --local-relay")
+      == given_twice("--local-relay")
+    expect isopach("mon tue --tolerance 0 --local-relay --local-relay")
+      == given_twice("--local-relay")
+    expect isopach("mon tue --tolerance 11999 --dry-run --local-relay")
+      == CommandResult { stdout: basin_digest }
+    expect since.outgoing_calls("MAIL").is_empty()
+  })
+}

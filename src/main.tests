@@ -964,3 +964,32 @@ test "a switch that's given twice is refused, but each may be given once" with s
     expect since.outgoing_calls("MAIL").is_empty()
   })
 }
+
+// The options are read from the help, so one that's added later is tried too.
+test "no option is accepted twice" with scenarios {
+  values = Map.of_pairs([
+    ("--tolerance", "0"),
+    ("--from", "field@example.com"),
+    ("--to", "geo@example.com"),
+    ("--match", "place"),
+    ("--units", "m2"),
+  ])
+  with_tool(() => {
+    help = run_command("--help").stdout.lines().filter(line => line.starts_with("  --"))
+    options = help.map(line => "{line.trim().cut(' ').0}")
+    expect options.has("--to") and options.has("--dry-run")
+
+    uses = options.map(option => if values.get(option) is some(value) {
+      "{option} {value}"
+    } else {
+      option
+    })
+
+    once = "mon tue {uses.join(" ")}"
+    expect run_command(once).exit_code == 0
+    for at, option in options {
+      expect run_command("{once} {uses[at]}") == given_twice(option)
+      expect run_command("{uses[at].replace(" ", "=")} {once}") == given_twice(option)
+    }
+  })
+}

@@ -31,6 +31,7 @@
     pair, or is listed as having appeared or vanished.
 11. The units never change which contours are listed, their order, or whether a mail is sent.
 12. When a file is refused for a bad character, the place that I'm given is where that character is.
+13. No option is accepted twice.
 
 ## Other rules
 - An area is never rounded. The triangle (0, 0), (1, 0), (0, 1) encloses half a square centimetre, and
@@ -87,6 +88,7 @@
 - The addresses, and outside a dry run the form of the relay's settings, are checked even when
   there's nothing to send. `SMTP=log` is refused.
 - A relay that hangs up without a word gets the same message as one that never greets, but at once.
-- An option that's given twice is refused, so the digest has one recipient. To reach several people,
-  give a mailing list's address.
+- Since `--to` can't be repeated, the digest has one recipient. To reach several people, give a mailing
+  list's address.
+- `--help` prints the help and runs nothing, even if it or a switch is given twice.
 - If a real run can't print its closing line, it says so on standard error, and still exits with 0.

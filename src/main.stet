@@ -45,6 +45,17 @@ Options is cli.Cli {
 type Email = Text
   where smtp.Address.parse(it) is not none, "must be an address such as ann@example.com"
 
+// The library's `reject_repeats` lets a switch through. In a command line that it has accepted, any
+// word that starts with two dashes is an option, until a `--` by itself ends them.
+fn repeated_switch(words: [Text]) -> Text? {
+  for at, word in words {
+    if word == "--" { break }
+    if word.starts_with("--") and words[..at].has(word) { return word }
+  }
+
+  none
+}
+
 type BadFile { message: Text }
 
 fn read_survey(file: cli.File) -> survey.Survey {
@@ -207,14 +218,16 @@ fn main() -> u8 {
   claim (result == 3) == mail.send returned :outcome_unknown(_) | :partly_accepted(_)
   claim if mail.send returned :rejected(_) | :retry(_) { result == 1 }
 
-  // A command line that's accepted is run once, with its own options.
+  // A command line that's accepted, and repeats no switch, is run once, with its own options.
   claim cli.read<Options> called
   claim before run(given) {
     any cli.read<Options>(_, _, _, _, _) returned options { identical(given, options) }
   }
 
   claim run.calls.size <= 1
-  claim after cli.read<Options>(_, _, _, _, _) returned _ { run called }
+  claim after cli.read<Options>(_, _, _, _, _) returned _ {
+    run called or repeated_switch returned some(_)
+  }
 
   // What's printed is what the run returned, and a dry run only succeeds if it was printed.
   claim before io.write_stdout(printed) {
@@ -231,6 +244,10 @@ fn main() -> u8 {
   claim never uses network except [run]
 
   options = cli.read<Options>("isopach", reject_repeats: true) catch e { return cli.report(e) }
+  if repeated_switch(Env.args().map(word => word.text())) is some(switch) {
+    return cli.report(cli.invalid("isopach", "{system.unquoted_line(switch)} was given twice"))
+  }
+
   output = run(options) catch failure {
     return match failure {
       BadFile(file) => report_error(2, file.message)

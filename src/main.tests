@@ -993,3 +993,11 @@ test "no option is accepted twice" with scenarios {
     }
   })
 }
+
+test "a value or a file's name that comes twice isn't taken for a repeated switch" with scenarios {
+  with_tool(() => {
+    write_file("--dry-run", monday)
+    options = "--tolerance 0 --from geo@example.com --to geo@example.com --dry-run"
+    expect run_command("{options} -- --dry-run --dry-run") == nothing_changed
+  })
+}

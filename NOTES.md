@@ -1,11 +1,6 @@
 # Notes
 
 ## Open questions about the spec
-- Should `--units m2` round? It was asked for with two decimal places, but those only hold a multiple
-  of 100 cm², and rule 1 says that any area shown is exact. For now rule 1 stands, and any other figure
-  gets the further places that it needs: 52,368,949 cm² is `5,236.8949 m²`. On a real site, that's most
-  figures. Rounding would need rule 1 to be relaxed, and a word on how to show a change of under 50 cm²,
-  which would come out as `0.00 m²` in an entry that says `grew`.
 - Should each reply's 60 seconds run from its command, or from the reply before it? For now, it's from
   its command. That only matters for a relay that offers PIPELINING, since the mail library then sends the
   sender, the recipient and DATA together, with one time limit. So one that takes 25 seconds over each is

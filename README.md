@@ -155,12 +155,14 @@ the number that changed at one level, to over a minute at 100,000. A crossed out
 the same path again and again is slower by place too, and takes about 20 seconds at 100,000 vertices.
 
 ## What's proved
-The proofs start once the options are read and the files' JSON is decoded, and end where the mail is
-handed to the mail library. They don't rule out a crash. An outline is "crossed" here if the program's
-crossing check says so. That the check gives the right answer is only tested.
+The proofs start once the options are read and the files' JSON is decoded or refused, and end where the
+mail is handed to the mail library. They don't rule out a crash. An outline is "crossed" here if the
+program's crossing check says so. That the check gives the right answer is only tested.
 
 **Files and areas**
 - A file that decodes is only refused for a repeated level and label, and never for a crossing.
+- If a file is refused for a bad character, it has that mistake at the line and column that were found,
+  and none of that kind earlier. Writing them into the message is only tested.
 - The comparison is from PREVIOUS to NEW, with your tolerance and way of matching. It gets every
   contour in each file, with its level, label, vertices and note, and no other.
 - A crossed outline's area and change are shown as unknown. Any other area is exactly what the shoelace
@@ -206,6 +208,7 @@ crossing check says so. That the check gives the right answer is only tested.
 - The lines on standard error that name crossed outlines, and that losing them stops no mail.
 - Reading the options and the relay's settings, and decoding the JSON, including a coordinate's exact
   value.
+- That no option is accepted twice, and that every file with a bad character is refused.
 - That a refused option, setting or file gives exit code 2, and that a quiet day gives 0 and says so.
 - How a title writes a contour's level and label, how an old label is quoted, and the digest's subject.
 - The digest's spaces and line breaks: that a note keeps its spaces, and that no label, note or file's
@@ -213,6 +216,7 @@ crossing check says so. That the check gives the right answer is only tested.
 - That 10,000 contours at one level are matched by place within seconds.
 - The mail as a relay receives it, including its encoded lines' lengths, on a site with a million
   vertices, the messages and exit codes when a relay fails, and the exit codes when output is lost.
+- How long each of the relay's replies is waited for, on a simulated clock and without TLS.
 - That a login is only sent to the host that it names, over TLS with a trusted certificate. The tests
   use STARTTLS and AUTH PLAIN. TLS from the start, on port 465, is left to the mail library.
 - The examples on this page, and the limits of matching by place.

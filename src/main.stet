@@ -167,7 +167,14 @@ fn run(options: Options) -> Text {
     }
   }
 
-  // That's a relay with an address, and not the library's stand-in, which accepts mail and logs it.
+  // If the relay was tried and didn't accept the mail, the failure says what became of it.
+  claim if mail.send returned :outcome_unknown(_) | :partly_accepted(_) {
+    fails delivery.Failure(:unconfirmed)
+  }
+
+  claim if mail.send returned :rejected(_) | :retry(_) { fails delivery.Failure(:not_sent(_)) }
+
+  // The relay has an address, and isn't the library's stand-in, which accepts mail and logs it.
   claim before mail.send(_, _, _) { settings.peer("SMTP") returned some(_) }
 
   // Only a bad setting or a bad file stops a digest from being offered to the relay.

@@ -56,6 +56,9 @@ pub fn parse(source: [u8]) -> Survey {
     any at in 0..file.contours.size { is_repeat(file.contours[at], file.contours[..at]) }
   }
 
+  // If it's refused for a bad character, the place that's given is where the first one is.
+  claim if fails characters.BadCharacter(bad) { characters.is_first_in(source, bad) }
+
   // The library's own message doesn't say where a bad character is.
   entries = json.decode_strict<File>(source).contours catch error {
     bad = characters.find_bad(source, error.cause) else fail error

@@ -51,9 +51,9 @@ fn find_half_pair(text: [u8]) -> Size? {
 
   var at = 0
   while at < text.size {
+    // No half pair has been passed, and the byte at `at` isn't escaped or inside a high half.
     invariant 0 <= at and has_no_half_pair(text, min(at, text.size))
     invariant at >= text.size or not is_escaped(text, at)
-    invariant not is_half(text, at - 6, :high)
     invariant every i in at - 5..at { not is_half(text, i, :high) }
 
     match half_at(text, at) {

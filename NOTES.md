@@ -1,11 +1,5 @@
 # Notes
 
-## Open questions about the spec
-- Should each reply's 60 seconds run from its command, or from the reply before it? For now, it's from
-  its command. That only matters for a relay that offers PIPELINING, since the mail library then sends the
-  sender, the recipient and DATA together, with one time limit. So one that takes 25 seconds over each is
-  given up, with exit code 1 and nothing sent. The other way would need an SMTP exchange of our own.
-
 ## Rules that must always hold
 1. Any area that I'm shown is exact, whichever vertex its contour starts at and whichever way it runs.
 2. I hear of every area that grew or shrank by more than the tolerance, with its old area, its new

@@ -3,68 +3,17 @@ import server/scenarios {
   CommandResult, HostProcess, checkpoint, close, listen_at, mail_relay_address, run_command,
   set_peer, start_command, write_bytes, write_file,
 }
-
-const monday = `
-  {"contours": [
-    {"level_cm": 50, "label": "basin", "vertices": [[0, 0], [300, 0], [300, 200], [0, 200]]},
-    {"level_cm": 100, "label": "core", "vertices": [[10, 10], [20, 10], [20, 20], [10, 20]]}
-  ]}
-  `
-
-const tuesday = `
-  {"contours": [
-    {"level_cm": 100, "label": "core", "vertices": [[10, 10], [20, 10], [20, 20], [10, 20]]},
-    {"level_cm": 50, "label": "basin", "vertices": [[0, 0], [360, 0], [360, 200], [0, 200]],
-     "note": "Soft to the east."}
-  ]}
-  `
-
-const basin_digest = """
-  Previous contours: mon
-  New contours: tue
-  Tolerance: 11,999 cm²
-
-  50 cm "basin" grew
-    Old area: 60,000 cm²
-    New area: 72,000 cm²
-    Change:   +12,000 cm²
-    Note:
-      Soft to the east.
-
-  """
-
-const mailed = CommandResult { stdout: "Mailed a digest of 1 contour to geo@example.com.\n" }
-const nothing_changed = CommandResult { stdout: "No contour changed past the tolerance.\n" }
-
-fn with_tool(scene: fn()) { with_settings(["SMTP={mail_relay_address("smtp")}"], scene) }
-
-fn with_settings(settings: [Str], scene: fn()) {
-  scenarios.run(
-    main,
-    autostart: false,
-    settings: settings,
-    files: [("mon", monday), ("tue", tuesday)],
-    scene,
-  )
-}
-
-fn isopach(arguments: Str) -> CommandResult {
-  run_command("{arguments} --from field@example.com --to geo@example.com")
-}
-
-fn refused(message: Str) -> CommandResult {
-  CommandResult { exit_code: 2, stderr: "isopach: {message}\n" }
+import ./scenes/helpers {
+  addresses, basin, basin_digest, basin_entry, bow_tie, compare_days, contour, crossed_core,
+  digest_of, expect_no_mail, expect_one_mail, isopach, mailed, monday, nothing_changed, patch,
+  refused, square, warning, wider_basin, with_settings, with_tool,
 }
 
 test "a change past the tolerance is mailed to the geologist" with scenarios {
   with_tool(() => {
     since = checkpoint()
     expect isopach("mon tue --tolerance 11999") == mailed
-    [sent] = since.outgoing_calls("MAIL geo@example.com") else panic("expected one mail")
-    expect sent.header("from") == "field@example.com"
-    expect sent.header("to") == "geo@example.com" and since.outgoing_calls("MAIL").size == 1
-    expect sent.header("subject") == "Isopach alert: 1 contour changed in tue"
-    expect sent.body.lines() == basin_digest.lines()
+    expect_one_mail(since, "Isopach alert: 1 contour changed in tue", basin_digest)
   })
 }
 
@@ -74,7 +23,7 @@ test "nothing is sent if nothing changed past the tolerance, or in a dry run" wi
     expect isopach("mon tue --tolerance 12000") == nothing_changed
     expect isopach("mon mon --tolerance 0") == nothing_changed
     expect isopach("mon tue --tolerance 11999 --dry-run") == CommandResult { stdout: basin_digest }
-    expect since.outgoing_calls("MAIL").is_empty()
+    expect_no_mail(since)
   })
 }
 
@@ -164,40 +113,8 @@ test "an option that's given twice is refused, so that neither value is dropped"
     since = checkpoint()
     result = isopach("mon tue --tolerance 0 {option} {value}")
     expect result.exit_code == 2 and result.stdout == "" and result.stderr.contains("{option} ")
-    expect since.outgoing_calls("MAIL").is_empty()
+    expect_no_mail(since)
   })
-}
-
-const square = "[[0,0],[100,0],[100,100],[0,100]]"
-const bow_tie = "[[0,0],[100,100],[100,0],[0,100]]"
-const basin = contour(50, "basin", "[[0,0],[300,0],[300,200],[0,200]]")
-const wider_basin = contour(50, "basin", "[[0,0],[360,0],[360,200],[0,200]]")
-const crossed_core = contour(100, "core", bow_tie)
-
-const basin_entry = """
-  50 cm "basin" grew
-    Old area: 60,000 cm²
-    New area: 72,000 cm²
-    Change:   +12,000 cm²
-  """
-
-fn contour(level: Int, label: Str, vertices: Str, note: Str = "") -> Text {
-  "\{\"level_cm\":{level},\"label\":\"{label}\",\"vertices\":{vertices},\"note\":\"{note}\"\}"
-}
-
-fn compare_days(previous: [Text], current: [Text], options: Str) -> CommandResult {
-  write_file("p.json", "\{\"contours\":[{previous.join(",")}]\}")
-  write_file("n.json", "\{\"contours\":[{current.join(",")}]\}")
-  isopach("p.json n.json {options}")
-}
-
-fn digest_of(tolerance: Str, entries: [Str]) -> Text {
-  heading = "Previous contours: p.json\nNew contours: n.json\nTolerance: {tolerance} cm²"
-  "{heading}\n\n{entries.join("\n\n")}\n"
-}
-
-fn warning(file: Str, level: Int, label: Str) -> Text {
-  "isopach: {file}: the contour {level} cm \"{label}\" crosses itself\n"
 }
 
 test "yesterday's crossing doesn't hold back the rest of the site" with scenarios {
@@ -211,7 +128,7 @@ test "yesterday's crossing doesn't hold back the rest of the site" with scenario
     today = [contour(100, "core", square), wider_basin]
     expect compare_days([basin, crossed_core], today, "--tolerance 10000 --dry-run")
       == CommandResult {
-        stdout: digest_of("10,000", [basin_entry, core_entry]),
+        stdout: digest_of("10,000 cm²", [basin_entry, core_entry]),
         stderr: warning("p.json", 100, "core"),
       }
   })
@@ -226,7 +143,7 @@ test "a new crossing is enough to send a digest, whatever the tolerance" with sc
       Note:
         Traced in the rain.
     """
-  (text, stderr) = (digest_of("1,000,000", [core_entry]), warning("n.json", 100, "core"))
+  (text, stderr) = (digest_of("1,000,000 cm²", [core_entry]), warning("n.json", 100, "core"))
   previous = [contour(100, "core", square, "Old note.")]
   current = [contour(100, "core", bow_tie, "Traced in the rain.")]
   with_tool(() => {
@@ -235,9 +152,7 @@ test "a new crossing is enough to send a digest, whatever the tolerance" with sc
       == CommandResult { stdout: text, stderr }
     expect compare_days(previous, current, "--tolerance 1000000")
       == CommandResult { ..mailed, stderr }
-    [sent] = since.outgoing_calls("MAIL geo@example.com") else panic("expected one mail")
-    expect sent.header("subject") == "Isopach alert: 1 contour changed in n.json"
-    expect sent.body.lines() == text.lines()
+    expect_one_mail(since, "Isopach alert: 1 contour changed in n.json", text)
   })
 }
 
@@ -260,7 +175,7 @@ test "a crossed outline in just one file vanishes or appears, in its place" with
   current = [wider_basin, contour(75, "east", bow_tie)]
   with_tool(() => {
     expect compare_days(previous, current, "--tolerance 10000 --dry-run") == CommandResult {
-      stdout: digest_of("10,000", [west_entry, basin_entry, east_entry]),
+      stdout: digest_of("10,000 cm²", [west_entry, basin_entry, east_entry]),
       stderr: warning("p.json", 25, "west") + warning("n.json", 75, "east"),
     }
   })
@@ -274,7 +189,7 @@ test "an unchanged crossing sends nothing, but is named for each file" with scen
     since = checkpoint()
     expect compare_days([basin, crossed_core], current, "--tolerance 0" + each("", " --dry-run"))
       == CommandResult { ..nothing_changed, stderr }
-    expect since.outgoing_calls("MAIL").is_empty()
+    expect_no_mail(since)
   })
 }
 
@@ -290,7 +205,7 @@ test "of two outlines that still cross, only the redrawn one is listed" with sce
   with_tool(() => {
     expect compare_days([crossed_core, knot], current, "--tolerance 10000 --dry-run")
       == CommandResult {
-        stdout: digest_of("10,000", [core_entry]),
+        stdout: digest_of("10,000 cm²", [core_entry]),
         stderr: warning("p.json", 100, "core")
           + warning("p.json", 100, "knot")
           + warning("n.json", 100, "core")
@@ -307,7 +222,7 @@ test "a crossed outline that's exported with points is unchanged" with scenarios
   with_tool(() => {
     expect compare_days([basin, crossed_core], exported, "--tolerance 10000 --dry-run")
       == CommandResult {
-        stdout: digest_of("10,000", [basin_entry]),
+        stdout: digest_of("10,000 cm²", [basin_entry]),
         stderr: warning("p.json", 100, "core") + warning("n.json", 100, "core"),
       }
   })
@@ -319,15 +234,6 @@ test "a repeated name still stops the run, even if one of the two crosses itself
     expect compare_days([basin], current, "--tolerance 10000 --dry-run")
       == refused(`n.json: there's more than one contour 100 cm "core"`)
   })
-}
-
-fn patch(left: Int, right: Int, bottom: Int, top: Int) -> Text {
-  "[[{left},{bottom}],[{right},{bottom}],[{right},{top}],[{left},{top}]]"
-}
-
-fn place_digest(tolerance: Str, entries: Str) -> Text {
-  heading = "Previous contours: p.json\nNew contours: n.json\nTolerance: {tolerance} cm²"
-  "{heading}\nMatched by: place\n\n{entries}\n"
 }
 
 test "by place, new labels, a second copy and growth within the tolerance send no mail"
@@ -351,7 +257,7 @@ test "by place, new labels, a second copy and growth within the tolerance send n
       current,
       "--tolerance 10000 --match place" + each("", " --dry-run"),
     ) == CommandResult { ..nothing_changed, stderr }
-    expect since.outgoing_calls("MAIL").is_empty()
+    expect_no_mail(since)
   })
 }
 
@@ -390,16 +296,14 @@ test "by place, the digest that's printed or mailed says where to look" with sce
       Note:
         Soft ground.
     """
-  text = place_digest("10,000", entries)
+  text = digest_of("10,000 cm²", [entries], is_by_place: true)
   with_tool(() => {
     since = checkpoint()
     expect compare_days(numbered, renumbered, "--tolerance 10000 --dry-run --match place")
       == CommandResult { stdout: text }
     expect compare_days(numbered, renumbered, "--tolerance 10000 --match place")
       == CommandResult { stdout: "Mailed a digest of 3 contours to geo@example.com.\n" }
-    [sent] = since.outgoing_calls("MAIL geo@example.com") else panic("expected one mail")
-    expect sent.header("subject") == "Isopach alert: 3 contours changed in n.json"
-    expect sent.body.lines() == text.lines()
+    expect_one_mail(since, "Isopach alert: 3 contours changed in n.json", text)
   })
 }
 
@@ -420,7 +324,7 @@ test "matching by label is the default" with scenarios {
   options = "--tolerance 10000 --dry-run" + each("", " --match label")
   with_tool(() => {
     expect compare_days(numbered, renumbered, options)
-      == CommandResult { stdout: digest_of("10,000", [entries]) }
+      == CommandResult { stdout: digest_of("10,000 cm²", [entries]) }
   })
 }
 
@@ -489,7 +393,7 @@ test "by place, nested rings keep their partners, and levels are kept apart" wit
     """
   with_tool(() => {
     expect compare_days(previous, current, "--tolerance 10000 --dry-run --match place")
-      == CommandResult { stdout: place_digest("10,000", entries) }
+      == CommandResult { stdout: digest_of("10,000 cm²", [entries], is_by_place: true) }
   })
 }
 
@@ -538,7 +442,7 @@ test "by place, an even split pairs nothing, and a merged ring pairs with the ne
     """
   with_tool(() => {
     expect compare_days(previous, current, "--tolerance 10000 --dry-run --match place")
-      == CommandResult { stdout: place_digest("10,000", entries) }
+      == CommandResult { stdout: digest_of("10,000 cm²", [entries], is_by_place: true) }
   })
 }
 
@@ -580,7 +484,7 @@ test "by place, there are no second choices, and touching isn't enough" with sce
     """
   with_tool(() => {
     expect compare_days(previous, current, "--tolerance 1000 --dry-run --match place")
-      == CommandResult { stdout: place_digest("1,000", entries) }
+      == CommandResult { stdout: digest_of("1,000 cm²", [entries], is_by_place: true) }
   })
 }
 
@@ -603,14 +507,10 @@ test "by place, a crossed outline is paired like any other" with scenarios {
   with_tool(() => {
     expect compare_days(previous, current, "--tolerance 1000000 --dry-run --match place")
       == CommandResult {
-        stdout: place_digest("1,000,000", entries),
+        stdout: digest_of("1,000,000 cm²", [entries], is_by_place: true),
         stderr: warning("p.json", 100, "1"),
       }
   })
-}
-
-fn metres_digest(tolerance: Str, entries: Str) -> Text {
-  "Previous contours: p.json\nNew contours: n.json\nTolerance: {tolerance} m²\n\n{entries}\n"
 }
 
 test "the digest that's printed or mailed can be in square metres" with scenarios {
@@ -635,16 +535,14 @@ test "the digest that's printed or mailed can be in square metres" with scenario
       Note:
         About 12,000 cm² of soft ground by the ditch.
     """
-  text = metres_digest("1.00", entries)
+  text = digest_of("1.00 m²", [entries])
   with_tool(() => {
     since = checkpoint()
     expect compare_days(previous, current, "--tolerance 10000 --dry-run --units m2")
       == CommandResult { stdout: text }
     expect compare_days(previous, current, "--tolerance 10000 --units m2")
       == CommandResult { stdout: "Mailed a digest of 2 contours to geo@example.com.\n" }
-    [sent] = since.outgoing_calls("MAIL geo@example.com") else panic("expected one mail")
-    expect sent.header("subject") == "Isopach alert: 2 contours changed in n.json"
-    expect sent.body.lines() == text.lines()
+    expect_one_mail(since, "Isopach alert: 2 contours changed in n.json", text)
   })
 }
 
@@ -681,7 +579,7 @@ test "square metres run from nothing to the largest site" with scenarios {
     """
   with_tool(() => {
     expect compare_days(previous, current, "--tolerance 0 --dry-run --units m2")
-      == CommandResult { stdout: metres_digest("0.00", entries) }
+      == CommandResult { stdout: digest_of("0.00 m²", [entries]) }
   })
 }
 
@@ -696,7 +594,7 @@ test "with square metres, the tolerance is still given in square centimetres" wi
     """
   with_tool(() => {
     expect compare_days(previous, current, "--tolerance 500 --dry-run --units m2")
-      == CommandResult { stdout: metres_digest("0.05", entry) }
+      == CommandResult { stdout: digest_of("0.05 m²", [entry]) }
   })
 }
 
@@ -709,7 +607,7 @@ test "the units don't change whether a mail is sent, to the last square centimet
     expect compare_days(previous, current, "--tolerance 10000 --dry-run {options}")
       == nothing_changed
     expect compare_days(previous, current, "--tolerance 10000 {options}") == nothing_changed
-    expect since.outgoing_calls("MAIL").is_empty()
+    expect_no_mail(since)
     expect compare_days(previous, current, "--tolerance 9999 {options}") == mailed
     expect since.outgoing_calls("MAIL").size == 1
   })
@@ -721,12 +619,7 @@ test "with square metres, levels and boxes stay in centimetres" with scenarios {
     contour(50, "2", patch(10, 360, -5, 215)),
     contour(100, "1", "[[0,0],[150,100],[150,0],[0,100]]"),
   ]
-  text = """
-    Previous contours: p.json
-    New contours: n.json
-    Tolerance: 1.00 m²
-    Matched by: place
-
+  entries = """
     50 cm "2" grew
       Old label: "1"
       Old area: 6.00 m²
@@ -739,8 +632,8 @@ test "with square metres, levels and boxes stay in centimetres" with scenarios {
       New area: unknown (the outline crosses itself)
       Change:   unknown
       Box:      x 0 to 150, y 0 to 100
-
     """
+  text = digest_of("1.00 m²", [entries], is_by_place: true)
   with_tool(() => {
     expect compare_days(previous, current, "--tolerance 10000 --dry-run --match place --units m2")
       == CommandResult { stdout: text, stderr: warning("n.json", 100, "1") }
@@ -757,7 +650,7 @@ test "square centimetres are the default" with scenarios {
   current = [wider_basin, contour(150, "pocket", "[[90,90],[105,90],[90,97]]")]
   with_tool(() => {
     expect compare_days([basin], current, "--tolerance 10000 --dry-run" + each("", " --units cm2"))
-      == CommandResult { stdout: digest_of("10,000", [basin_entry, pocket_entry]) }
+      == CommandResult { stdout: digest_of("10,000 cm²", [basin_entry, pocket_entry]) }
   })
 }
 
@@ -799,7 +692,7 @@ test "a bad character in either file is refused with its place, and nothing is s
 
     write_file("wed", site_with_note(concat(["By the caf", [0xe9]])))
     expect isopach(arguments) == not_utf8("wed", "line 4, column 111")
-    expect since.outgoing_calls("MAIL").is_empty()
+    expect_no_mail(since)
   })
 }
 
@@ -832,7 +725,7 @@ test "a whole pair and an escaped backslash are no mistake" with scenarios {
   entry = basin_entry + "\n  Note:\n    Soft 😀 by the café, see C:\\ud83d"
   with_tool(() => {
     expect compare_days([basin], [noted], "--tolerance 10000 --dry-run")
-      == CommandResult { stdout: digest_of("10,000", [entry]) }
+      == CommandResult { stdout: digest_of("10,000 cm²", [entry]) }
   })
 }
 
@@ -840,7 +733,6 @@ test "a whole pair and an escaped backslash are no mistake" with scenarios {
 fn with_slow_relay(scene: fn(HostProcess)) {
   with_settings(["SMTP=localhost:2525"], () => {
     listen_at("relay", 2525)
-    addresses = "--from field@example.com --to geo@example.com"
     scene(start_command("mon tue --tolerance 0 --local-relay {addresses}"))
   })
 }
@@ -961,7 +853,7 @@ test "a switch that's given twice is refused, but each may be given once" with s
       == given_twice("--local-relay")
     expect isopach("mon tue --tolerance 11999 --dry-run --local-relay")
       == CommandResult { stdout: basin_digest }
-    expect since.outgoing_calls("MAIL").is_empty()
+    expect_no_mail(since)
   })
 }
 

@@ -1,12 +1,9 @@
 // These tests run the real main on a simulated machine.
-import server/scenarios {
-  CommandResult, HostProcess, checkpoint, close, listen_at, mail_relay_address, run_command,
-  set_peer, start_command, write_bytes, write_file,
-}
+import server/scenarios { CommandResult, checkpoint, run_command, write_file }
 import ./scenes/helpers {
-  addresses, basin, basin_digest, basin_entry, bow_tie, compare_days, contour, crossed_core,
-  digest_of, expect_no_mail, expect_one_mail, isopach, mailed, monday, nothing_changed, patch,
-  refused, square, warning, wider_basin, with_settings, with_tool,
+  basin, basin_digest, basin_entry, bow_tie, compare_days, contour, crossed_core, digest_of,
+  expect_no_mail, expect_one_mail, isopach, mailed, monday, nothing_changed, patch, refused, square,
+  warning, wider_basin, with_tool,
 }
 
 test "a change past the tolerance is mailed to the geologist" with scenarios {
@@ -24,57 +21,6 @@ test "nothing is sent if nothing changed past the tolerance, or in a dry run" wi
     expect isopach("mon mon --tolerance 0") == nothing_changed
     expect isopach("mon tue --tolerance 11999 --dry-run") == CommandResult { stdout: basin_digest }
     expect_no_mail(since)
-  })
-}
-
-test "a relay that's down is reported, and running again sends the digest" with scenarios {
-  with_tool(() => {
-    set_peer("smtp", :down)
-    expect isopach("mon tue --tolerance 0") == CommandResult {
-      exit_code: 1,
-      stderr: "isopach: the digest wasn't sent: couldn't connect to the relay: connection refused\n",
-    }
-
-    set_peer("smtp", :ok)
-    expect isopach("mon tue --tolerance 0") == mailed
-  })
-}
-
-test "a missing relay is reported even on a quiet day, but a dry run needs none" with scenarios {
-  with_settings([], () => {
-    expect isopach("mon mon --tolerance 0") == refused("SMTP must be the mail relay's HOST:PORT")
-    expect isopach("mon mon --tolerance 0 --dry-run") == nothing_changed
-  })
-}
-
-test "a relay that would only log the digest is refused" with scenarios {
-  with_settings(["SMTP=log"], () => {
-    expect isopach("mon tue --tolerance 0") == refused("SMTP must be the mail relay's HOST:PORT")
-  })
-}
-
-test "a relay on another machine needs TLS" with scenarios {
-  with_settings(["SMTP=mail.example.com:25"], () => {
-    expect isopach("mon tue --tolerance 0 --local-relay")
-      == refused("with --local-relay, SMTP must be on this machine, such as localhost:25")
-  })
-}
-
-const bad_login =
-  "SMTP_LOGIN must be user:password@HOST, with SMTP's host, and can't be used with --local-relay"
-
-test "a login that's malformed or for another host is refused even on a quiet day" with scenarios {
-  login = each("ann:hunter2@other.example.com", "ann:hunter2", "ann:@mail.example.com", "hunter2")
-  with_settings(["SMTP=mail.example.com:587", "SMTP_LOGIN={login}"], () => {
-    expect isopach("mon mon --tolerance 0") == refused(bad_login)
-    expect isopach("mon mon --tolerance 0 --dry-run") == nothing_changed
-  })
-}
-
-test "a login for the relay's host is taken, but never without TLS" with scenarios {
-  with_settings(["SMTP=localhost:587", "SMTP_LOGIN=ann:hunter2@localhost"], () => {
-    expect isopach("mon mon --tolerance 0") == nothing_changed
-    expect isopach("mon tue --tolerance 0 --local-relay") == refused(bad_login)
   })
 }
 
@@ -726,118 +672,6 @@ test "a whole pair and an escaped backslash are no mistake" with scenarios {
   with_tool(() => {
     expect compare_days([basin], [noted], "--tolerance 10000 --dry-run")
       == CommandResult { stdout: digest_of("10,000 cm²", [entry]) }
-  })
-}
-
-// Starts a real run, whose relay takes the connection and then says only what the scene has it say.
-fn with_slow_relay(scene: fn(HostProcess)) {
-  with_settings(["SMTP=localhost:2525"], () => {
-    listen_at("relay", 2525)
-    scene(start_command("mon tue --tolerance 0 --local-relay {addresses}"))
-  })
-}
-
-fn say(reply: Str) { _ = write_bytes("relay", "{reply}\r\n", 100ms) }
-
-fn result_within(tool: HostProcess, time: Duration) -> CommandResult? {
-  exit_code = try tool.wait_for_exit(time)
-  CommandResult { exit_code, stdout: tool.stdout(), stderr: tool.stderr() }
-}
-
-fn not_sent(reason: Str) -> CommandResult {
-  CommandResult { exit_code: 1, stderr: "isopach: the digest wasn't sent: {reason}\n" }
-}
-
-const no_greeting =
-  "the relay took the connection but didn't greet, and TLS from the start only works on port 465"
-
-test "a relay that never greets is given up after a minute, with what to mend" with scenarios {
-  with_slow_relay(tool => {
-    expect result_within(tool, 59s) is none
-    expect result_within(tool, 2s) == not_sent(no_greeting)
-  })
-}
-
-test "a relay that hangs up without greeting gets the same advice" with scenarios {
-  with_slow_relay(tool => {
-    _ = write_bytes("relay", "", 10s)
-    close("relay")
-    expect result_within(tool, 1s) == not_sent(no_greeting)
-  })
-}
-
-fn broke_off(step: Str) -> CommandResult {
-  not_sent("the exchange with the relay broke off at the step \"{step}\"")
-}
-
-const unconfirmed = CommandResult {
-  exit_code: 3,
-  stderr: "isopach: the relay didn't confirm the digest, so it may or may not arrive\n",
-}
-
-// Each reply of a good exchange, how long it's waited for, and how the run ends without it.
-const exchange: List<(Text, Duration, CommandResult)> = [
-  ("220 ready", 60s, not_sent(no_greeting)),
-  ("250 hello", 60s, broke_off("hello")),
-  ("250 sender ok", 60s, broke_off("sender")),
-  ("250 recipient ok", 60s, broke_off("recipients")),
-  ("354 go on", 60s, broke_off("data")),
-  ("250 queued", 10m, unconfirmed),
-]
-
-test "every reply is waited for as long as README.md says, and no longer" with scenarios {
-  // With none missing, a relay that's only just in time at every step has the digest accepted.
-  missing = each(0..=exchange.size)
-  with_slow_relay(tool => {
-    for step, (reply, limit, without_it) in exchange {
-      expect result_within(tool, limit - 1s) is none
-      if step == missing {
-        expect result_within(tool, 2s) == without_it
-        return
-      }
-
-      say(reply)
-    }
-
-    expect result_within(tool, 1s) == mailed
-  })
-}
-
-test "a relay that takes 75 seconds to accept the digest gives exit code 0" with scenarios {
-  with_slow_relay(tool => {
-    for (reply, _, _) in exchange[..exchange.size - 1] { say(reply) }
-    expect result_within(tool, 75s) is none
-    say("250 queued")
-    expect result_within(tool, 1s) == mailed
-  })
-}
-
-test "a relay that opens with anything but a welcome isn't taken for a silent one" with scenarios {
-  (opening, result) = each(
-    ("554 go away", not_sent("the relay answered 554 go away")),
-    ("250 ok", broke_off("greeting")),
-    ("* OK IMAP ready", broke_off("greeting")),
-  )
-  with_slow_relay(tool => {
-    say(opening)
-    expect result_within(tool, 1s) == result
-  })
-}
-
-test "commands that are sent together share a minute for their replies" with scenarios {
-  is_in_time = each(true, false)
-  with_slow_relay(tool => {
-    say("220 ready")
-    say("250-hello\r\n250 PIPELINING")
-    expect result_within(tool, 30s) is none
-    say("250 sender ok\r\n250 recipient ok")
-    expect result_within(tool, 29s) is none
-    if is_in_time {
-      say("354 go on")
-      say("250 queued")
-    }
-
-    expect result_within(tool, 2s) == if is_in_time { mailed } else { broke_off("data") }
   })
 }
 

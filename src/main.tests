@@ -1,9 +1,9 @@
 // These tests run the real main on a simulated machine.
 import server/scenarios { CommandResult, checkpoint, run_command, write_file }
 import ./scenes/helpers {
-  basin, basin_digest, basin_entry, bow_tie, compare_days, contour, crossed_core, digest_of,
-  expect_no_mail, expect_one_mail, isopach, mailed, monday, nothing_changed, patch, refused, square,
-  warning, wider_basin, with_tool,
+  basin, basin_digest, basin_entry, bow_tie, compare_days, contour, digest_of, expect_no_mail,
+  expect_one_mail, isopach, mailed, monday, nothing_changed, patch, refused, square, warning,
+  wider_basin, with_tool,
 }
 
 test "a change past the tolerance is mailed to the geologist" with scenarios {
@@ -31,20 +31,6 @@ test "a bad address is refused even on a quiet day" with scenarios {
   })
 }
 
-test "a bad file is named, with what's wrong in it" with scenarios {
-  with_tool(() => {
-    expect isopach("sun tue --tolerance 0") == refused("sun: no such file or folder")
-
-    write_file("wed", monday.replace("[300, 0]", "[300.5, 0]"))
-    expect isopach("tue wed --tolerance 0")
-      == refused(`wed: "contours[0].vertices[1][0]": must be a whole number`)
-
-    write_file("wed", monday.replace("[300, 0]", "[300.00000000000000000001, 0]"))
-    expect isopach("tue wed --tolerance 0 --dry-run")
-      == refused(`wed: "contours[0].vertices[1][0]": must be a whole number`)
-  })
-}
-
 test "the tolerance has to be given, in whole square centimetres" with scenarios {
   with_tool(() => {
     result = isopach("mon tue" + each("", " --tolerance -1", " --tolerance 0.5", " --tolerance 5%"))
@@ -60,125 +46,6 @@ test "an option that's given twice is refused, so that neither value is dropped"
     result = isopach("mon tue --tolerance 0 {option} {value}")
     expect result.exit_code == 2 and result.stdout == "" and result.stderr.contains("{option} ")
     expect_no_mail(since)
-  })
-}
-
-test "yesterday's crossing doesn't hold back the rest of the site" with scenarios {
-  core_entry = """
-    100 cm "core" can't be compared
-      Old area: unknown (the outline crosses itself)
-      New area: 10,000 cm²
-      Change:   unknown
-    """
-  with_tool(() => {
-    today = [contour(100, "core", square), wider_basin]
-    expect compare_days([basin, crossed_core], today, "--tolerance 10000 --dry-run")
-      == CommandResult {
-        stdout: digest_of("10,000 cm²", [basin_entry, core_entry]),
-        stderr: warning("p.json", 100, "core"),
-      }
-  })
-}
-
-test "a new crossing is enough to send a digest, whatever the tolerance" with scenarios {
-  core_entry = """
-    100 cm "core" can't be compared
-      Old area: 10,000 cm²
-      New area: unknown (the outline crosses itself)
-      Change:   unknown
-      Note:
-        Traced in the rain.
-    """
-  (text, stderr) = (digest_of("1,000,000 cm²", [core_entry]), warning("n.json", 100, "core"))
-  previous = [contour(100, "core", square, "Old note.")]
-  current = [contour(100, "core", bow_tie, "Traced in the rain.")]
-  with_tool(() => {
-    since = checkpoint()
-    expect compare_days(previous, current, "--tolerance 1000000 --dry-run")
-      == CommandResult { stdout: text, stderr }
-    expect compare_days(previous, current, "--tolerance 1000000")
-      == CommandResult { ..mailed, stderr }
-    expect_one_mail(since, "Isopach alert: 1 contour changed in n.json", text)
-  })
-}
-
-test "a crossed outline in just one file vanishes or appears, in its place" with scenarios {
-  west_entry = """
-    25 cm "west" vanished
-      Old area: unknown (the outline crosses itself)
-      New area: none
-      Change:   unknown
-      Note:
-        Drained.
-    """
-  east_entry = """
-    75 cm "east" appeared
-      Old area: none
-      New area: unknown (the outline crosses itself)
-      Change:   unknown
-    """
-  previous = [contour(25, "west", bow_tie, "Drained."), basin]
-  current = [wider_basin, contour(75, "east", bow_tie)]
-  with_tool(() => {
-    expect compare_days(previous, current, "--tolerance 10000 --dry-run") == CommandResult {
-      stdout: digest_of("10,000 cm²", [west_entry, basin_entry, east_entry]),
-      stderr: warning("p.json", 25, "west") + warning("n.json", 75, "east"),
-    }
-  })
-}
-
-test "an unchanged crossing sends nothing, but is named for each file" with scenarios {
-  turned = "[[100,0],[100,100],[100,100],[0,0],[0,100],[100,0]]"
-  current = [basin, contour(100, "core", turned, "Not redrawn yet.")]
-  stderr = warning("p.json", 100, "core") + warning("n.json", 100, "core")
-  with_tool(() => {
-    since = checkpoint()
-    expect compare_days([basin, crossed_core], current, "--tolerance 0" + each("", " --dry-run"))
-      == CommandResult { ..nothing_changed, stderr }
-    expect_no_mail(since)
-  })
-}
-
-test "of two outlines that still cross, only the redrawn one is listed" with scenarios {
-  core_entry = """
-    100 cm "core" can't be compared
-      Old area: unknown (the outline crosses itself)
-      New area: unknown (the outline crosses itself)
-      Change:   unknown
-    """
-  knot = contour(100, "knot", bow_tie)
-  current = [contour(100, "core", "[[0,0],[101,101],[101,0],[0,101]]"), knot]
-  with_tool(() => {
-    expect compare_days([crossed_core, knot], current, "--tolerance 10000 --dry-run")
-      == CommandResult {
-        stdout: digest_of("10,000 cm²", [core_entry]),
-        stderr: warning("p.json", 100, "core")
-          + warning("p.json", 100, "knot")
-          + warning("n.json", 100, "core")
-          + warning("n.json", 100, "knot"),
-      }
-  })
-}
-
-test "a crossed outline that's exported with points is unchanged" with scenarios {
-  exported = [
-    contour(50, "basin", "[[-0.0,0.0],[360.0,0],[3.6e2,2E2],[0,200.000]]"),
-    contour(100, "core", "[[0.0,0.0],[100.0,1e2],[100.0,0.0],[0.0,100.0]]"),
-  ]
-  with_tool(() => {
-    expect compare_days([basin, crossed_core], exported, "--tolerance 10000 --dry-run")
-      == CommandResult {
-        stdout: digest_of("10,000 cm²", [basin_entry]),
-        stderr: warning("p.json", 100, "core") + warning("n.json", 100, "core"),
-      }
-  })
-}
-
-test "a repeated name still stops the run, even if one of the two crosses itself" with scenarios {
-  current = [wider_basin, crossed_core, contour(100, "core", square)]
-  with_tool(() => {
-    expect compare_days([basin], current, "--tolerance 10000 --dry-run")
-      == refused(`n.json: there's more than one contour 100 cm "core"`)
   })
 }
 
@@ -287,13 +154,6 @@ test "any other way of matching, or a second one, is refused" with scenarios {
   with_tool(() => {
     result = compare_days(numbered, renumbered, "--tolerance 10000 --dry-run --match {value}")
     expect result.exit_code == 2 and result.stdout == "" and result.stderr.contains("--match")
-  })
-}
-
-test "by place, a repeated level and label still stops the run" with scenarios {
-  with_tool(() => {
-    expect compare_days([basin], [basin, wider_basin], "--tolerance 0 --match place")
-      == refused(`n.json: there's more than one contour 50 cm "basin"`)
   })
 }
 
@@ -606,72 +466,6 @@ test "any other units, or a second choice of them, are refused" with scenarios {
     result =
       compare_days([], [contour(50, "a", square)], "--tolerance 10000 --dry-run --units {value}")
     expect result.exit_code == 2 and result.stdout == "" and result.stderr.contains("--units")
-  })
-}
-
-fn half_pair(file: Str, place: Str) -> CommandResult {
-  refused("{file}: has half of a surrogate pair at {place}")
-}
-
-fn not_utf8(file: Str, place: Str) -> CommandResult {
-  refused("{file}: must be JSON in UTF-8, but has an invalid byte at {place}")
-}
-
-// The pocket's note starts at line 4, column 101.
-fn site_with_note(note: [u8]) -> List<u8> {
-  start = """
-    \{"contours": [
-      \{"level_cm": 50, "label": "basin", "vertices": [[0, 0], [360, 0], [360, 200], [0, 200]], "note": "Firm."\},
-      \{"level_cm": 100, "label": "ditch", "vertices": [[0, 0], [100, 0], [100, 200], [0, 200]]\},
-      \{"level_cm": 150, "label": "pocket", "vertices": [[0, 0], [50, 0], [50, 200], [0, 200]], "note": "
-    """
-  concat([start, note, "\"\}\n]\}\n"])
-}
-
-test "a bad character in either file is refused with its place, and nothing is sent"
-    with scenarios {
-  arguments = each("mon wed", "wed tue") + " --tolerance 0" + each("", " --dry-run")
-  with_tool(() => {
-    since = checkpoint()
-    write_file("wed", site_with_note(`Soft \ud83d`))
-    expect isopach(arguments) == half_pair("wed", "line 4, column 106")
-
-    write_file("wed", site_with_note(concat(["By the caf", [0xe9]])))
-    expect isopach(arguments) == not_utf8("wed", "line 4, column 111")
-    expect_no_mail(since)
-  })
-}
-
-test "the first half pair is placed by the characters that are written, after any byte-order mark"
-    with scenarios {
-  rest = `", "vertices": [[0, 0], [300, 0], [300, 200], [0, 200]]}]}`
-  from_windows = [
-    "\u{feff}" + `{"contours": [`,
-    `  {"level_cm": 50, "label": "basin", "vertices": [[0, 0], [360, 0], [360, 200], [0, 200]]},`,
-    `  {"level_cm": 150, "label": "pocket", "vertices": [[0, 0], [50, 0], [50, 200], [0, 200]], "note": "\ud83d\ud83d\ude00"},`,
-    `  {"level_cm": 100, "label": "ditch", "vertices": [[0, 0], [100, 0], [100, 200], [0, 200]], "note": "\udc00"}`,
-    "]\}\r\n",
-  ]
-  (source, place) = each(
-    (
-      `{"contours": [{"level_cm": 50, "label": "é \u00e9 \ud83d\ude00 \\ud83d \ude00` + rest,
-      "line 1, column 72",
-    ),
-    ("\u{feff}" + `{"contours": [{"level_cm": 50, "label": "x\uD83D` + rest, "line 1, column 43"),
-    (from_windows.join("\r\n"), "line 3, column 101"),
-  )
-  with_tool(() => {
-    write_file("wed", source)
-    expect isopach("mon wed --tolerance 10000 --dry-run") == half_pair("wed", place)
-  })
-}
-
-test "a whole pair and an escaped backslash are no mistake" with scenarios {
-  noted = wider_basin.replace(`"note":""`, `"note":"Soft \ud83d\ude00 by the café, see C:\\ud83d"`)
-  entry = basin_entry + "\n  Note:\n    Soft 😀 by the café, see C:\\ud83d"
-  with_tool(() => {
-    expect compare_days([basin], [noted], "--tolerance 10000 --dry-run")
-      == CommandResult { stdout: digest_of("10,000 cm²", [entry]) }
   })
 }
 

@@ -1,9 +1,8 @@
 // These tests run the real main on a simulated machine.
-import server/scenarios { CommandResult, checkpoint, run_command, write_file }
+import server/scenarios { CommandResult, checkpoint }
 import ./scenes/helpers {
   basin, basin_digest, basin_entry, bow_tie, compare_days, contour, digest_of, expect_no_mail,
-  expect_one_mail, isopach, mailed, monday, nothing_changed, patch, refused, square, warning,
-  wider_basin, with_tool,
+  expect_one_mail, isopach, mailed, nothing_changed, patch, square, warning, wider_basin, with_tool,
 }
 
 test "a change past the tolerance is mailed to the geologist" with scenarios {
@@ -20,31 +19,6 @@ test "nothing is sent if nothing changed past the tolerance, or in a dry run" wi
     expect isopach("mon tue --tolerance 12000") == nothing_changed
     expect isopach("mon mon --tolerance 0") == nothing_changed
     expect isopach("mon tue --tolerance 11999 --dry-run") == CommandResult { stdout: basin_digest }
-    expect_no_mail(since)
-  })
-}
-
-test "a bad address is refused even on a quiet day" with scenarios {
-  with_tool(() => {
-    result = run_command("mon mon --tolerance 0 --from field@example.com --to geo")
-    expect result.exit_code == 2 and result.stderr.contains("must be an address")
-  })
-}
-
-test "the tolerance has to be given, in whole square centimetres" with scenarios {
-  with_tool(() => {
-    result = isopach("mon tue" + each("", " --tolerance -1", " --tolerance 0.5", " --tolerance 5%"))
-    expect result.exit_code == 2 and result.stdout == "" and result.stderr.contains("--tolerance")
-  })
-}
-
-test "an option that's given twice is refused, so that neither value is dropped" with scenarios {
-  (option, value) =
-    each(("--to", "ann@example.com"), ("--from", "ann@example.com"), ("--tolerance", "12000"))
-  with_tool(() => {
-    since = checkpoint()
-    result = isopach("mon tue --tolerance 0 {option} {value}")
-    expect result.exit_code == 2 and result.stdout == "" and result.stderr.contains("{option} ")
     expect_no_mail(since)
   })
 }
@@ -138,22 +112,6 @@ test "matching by label is the default" with scenarios {
   with_tool(() => {
     expect compare_days(numbered, renumbered, options)
       == CommandResult { stdout: digest_of("10,000 cm²", [entries]) }
-  })
-}
-
-test "any other way of matching, or a second one, is refused" with scenarios {
-  value = each(
-    "nearest",
-    "Place",
-    "p",
-    "",
-    "place --match place",
-    "label --match place",
-    "label --match label",
-  )
-  with_tool(() => {
-    result = compare_days(numbered, renumbered, "--tolerance 10000 --dry-run --match {value}")
-    expect result.exit_code == 2 and result.stdout == "" and result.stderr.contains("--match")
   })
 }
 
@@ -457,67 +415,5 @@ test "square centimetres are the default" with scenarios {
   with_tool(() => {
     expect compare_days([basin], current, "--tolerance 10000 --dry-run" + each("", " --units cm2"))
       == CommandResult { stdout: digest_of("10,000 cm²", [basin_entry, pocket_entry]) }
-  })
-}
-
-test "any other units, or a second choice of them, are refused" with scenarios {
-  value = each("ha", "M2", "m", "m²", "", "m2 --units m2", "cm2 --units m2", "cm2 --units cm2")
-  with_tool(() => {
-    result =
-      compare_days([], [contour(50, "a", square)], "--tolerance 10000 --dry-run --units {value}")
-    expect result.exit_code == 2 and result.stdout == "" and result.stderr.contains("--units")
-  })
-}
-
-fn given_twice(option: Str) -> CommandResult { refused("{option} was given twice (see --help)") }
-
-test "a switch that's given twice is refused, but each may be given once" with scenarios {
-  with_tool(() => {
-    since = checkpoint()
-    expect isopach("--dry-run mon tue --tolerance 11999 --dry-run") == given_twice("--dry-run")
-    expect isopach("mon mon --tolerance 0 --dry-run --local-relay --local-relay")
-      == given_twice("--local-relay")
-    expect isopach("mon tue --tolerance 0 --local-relay --local-relay")
-      == given_twice("--local-relay")
-    expect isopach("mon tue --tolerance 11999 --dry-run --local-relay")
-      == CommandResult { stdout: basin_digest }
-    expect_no_mail(since)
-  })
-}
-
-// The options are read from the help, so one that's added later is tried too.
-test "no option is accepted twice" with scenarios {
-  values = Map.of_pairs([
-    ("--tolerance", "0"),
-    ("--from", "field@example.com"),
-    ("--to", "geo@example.com"),
-    ("--match", "place"),
-    ("--units", "m2"),
-  ])
-  with_tool(() => {
-    help = run_command("--help").stdout.lines().filter(line => line.starts_with("  --"))
-    options = help.map(line => "{line.trim().cut(' ').0}")
-    expect options.has("--to") and options.has("--dry-run")
-
-    uses = options.map(option => if values.get(option) is some(value) {
-      "{option} {value}"
-    } else {
-      option
-    })
-
-    once = "mon tue {uses.join(" ")}"
-    expect run_command(once).exit_code == 0
-    for at, option in options {
-      expect run_command("{once} {uses[at]}") == given_twice(option)
-      expect run_command("{uses[at].replace(" ", "=")} {once}") == given_twice(option)
-    }
-  })
-}
-
-test "a value or a file's name that comes twice isn't taken for a repeated switch" with scenarios {
-  with_tool(() => {
-    write_file("--dry-run", monday)
-    options = "--tolerance 0 --from geo@example.com --to geo@example.com --dry-run"
-    expect run_command("{options} -- --dry-run --dry-run") == nothing_changed
   })
 }

@@ -1,34 +1,11 @@
-// These tests run the real main on a simulated machine.
+// What's listed with --match place, and how that differs from the default.
 import server/scenarios { CommandResult, checkpoint }
-import ./scenes/helpers {
+import ./helpers {
   bow_tie, compare_days, contour, digest_of, expect_no_mail, expect_one_mail, nothing_changed,
   patch, warning, with_tool,
 }
 
-test "by place, new labels, a second copy and growth within the tolerance send no mail"
-    with scenarios {
-  previous = [
-    contour(50, "1", patch(0, 300, 0, 200)),
-    contour(50, "2", patch(1000, 1100, 0, 100)),
-    contour(100, "3", bow_tie),
-  ]
-  current = [
-    contour(100, "1", "[[0,100],[100,0],[100,100],[0,0]]"),
-    contour(50, "3", patch(0, 350, 0, 200)),
-    contour(50, "1", "[[1100,100],[1100,0],[1000,0],[1000,100],[1100,100]]"),
-    contour(50, "4", patch(1000, 1100, 0, 100)),
-  ]
-  stderr = warning("p.json", 100, "3") + warning("n.json", 100, "1")
-  with_tool(() => {
-    since = checkpoint()
-    expect compare_days(
-      previous,
-      current,
-      "--tolerance 10000 --match place" + each("", " --dry-run"),
-    ) == CommandResult { ..nothing_changed, stderr }
-    expect_no_mail(since)
-  })
-}
+with scenarios
 
 const numbered = [
   contour(50, "1", patch(0, 300, 0, 200), "Firm."),
@@ -40,7 +17,7 @@ const renumbered = [
   contour(50, "1", "[[32500000,59000000],[32500015,59000000],[32500000,59000007]]"),
 ]
 
-test "by place, the digest that's printed or mailed says where to look" with scenarios {
+test "by place, the digest that's printed or mailed says where to look" {
   entries = """
     50 cm "1" appeared
       Old area: none
@@ -76,7 +53,7 @@ test "by place, the digest that's printed or mailed says where to look" with sce
   })
 }
 
-test "matching by label is the default" with scenarios {
+test "matching by label is the default" {
   entries = """
     50 cm "1" shrank
       Old area: 60,000 cm²
@@ -97,7 +74,31 @@ test "matching by label is the default" with scenarios {
   })
 }
 
-test "by place, nested rings keep their partners, and levels are kept apart" with scenarios {
+test "by place, new labels, a second copy and growth within the tolerance send no mail" {
+  previous = [
+    contour(50, "1", patch(0, 300, 0, 200)),
+    contour(50, "2", patch(1000, 1100, 0, 100)),
+    contour(100, "3", bow_tie),
+  ]
+  current = [
+    contour(100, "1", "[[0,100],[100,0],[100,100],[0,0]]"),
+    contour(50, "3", patch(0, 350, 0, 200)),
+    contour(50, "1", "[[1100,100],[1100,0],[1000,0],[1000,100],[1100,100]]"),
+    contour(50, "4", patch(1000, 1100, 0, 100)),
+  ]
+  stderr = warning("p.json", 100, "3") + warning("n.json", 100, "1")
+  with_tool(() => {
+    since = checkpoint()
+    expect compare_days(
+      previous,
+      current,
+      "--tolerance 10000 --match place" + each("", " --dry-run"),
+    ) == CommandResult { ..nothing_changed, stderr }
+    expect_no_mail(since)
+  })
+}
+
+test "by place, nested rings keep their partners, and levels are kept apart" {
   previous = [
     contour(50, "1", patch(0, 1000, 0, 1000)),
     contour(50, "2", patch(400, 600, 400, 600)),
@@ -143,8 +144,7 @@ test "by place, nested rings keep their partners, and levels are kept apart" wit
   })
 }
 
-test "by place, an even split pairs nothing, and a merged ring pairs with the nearer"
-    with scenarios {
+test "by place, an even split pairs nothing, and a merged ring pairs with the nearer" {
   previous = [
     contour(50, "a", patch(0, 500, 0, 100)),
     contour(100, "a", patch(0, 300, 0, 100)),
@@ -192,7 +192,7 @@ test "by place, an even split pairs nothing, and a merged ring pairs with the ne
   })
 }
 
-test "by place, there are no second choices, and touching isn't enough" with scenarios {
+test "by place, there are no second choices, and touching isn't enough" {
   previous = [
     contour(50, "A", patch(0, 400, 0, 100)),
     contour(50, "B", patch(100, 500, 0, 100)),
@@ -234,7 +234,7 @@ test "by place, there are no second choices, and touching isn't enough" with sce
   })
 }
 
-test "by place, a crossed outline is paired like any other" with scenarios {
+test "by place, a crossed outline is paired like any other" {
   previous = [contour(100, "1", bow_tie), contour(100, "2", patch(500, 600, 0, 100))]
   current = [
     contour(100, "2", patch(0, 100, 0, 100), "Redrawn."),

@@ -2,7 +2,7 @@
 import server/scenarios { CommandResult, checkpoint }
 import ./helpers {
   bow_tie, compare_days, contour, digest_of, expect_no_mail, expect_one_mail, nothing_changed,
-  patch, warning, with_tool,
+  patch, square, warning, with_tool,
 }
 
 with scenarios
@@ -256,5 +256,39 @@ test "by place, a crossed outline is paired like any other" {
         stdout: digest_of("1,000,000 cm²", [entries], is_by_place: true),
         stderr: warning("p.json", 100, "1"),
       }
+  })
+}
+
+test "by place, an outline that's flat and redrawn, or is given another level, vanishes and appears" {
+  previous = [contour(50, "1", "[[0,0],[100,0],[200,0]]"), contour(100, "2", square)]
+  current = [contour(50, "1", "[[0,0],[100,0],[300,0]]"), contour(150, "2", square)]
+  entries = """
+    50 cm "1" vanished
+      Old area: 0 cm²
+      New area: none
+      Change:   0 cm²
+      Box:      x 0 to 200, y 0 to 0
+
+    50 cm "1" appeared
+      Old area: none
+      New area: 0 cm²
+      Change:   0 cm²
+      Box:      x 0 to 300, y 0 to 0
+
+    100 cm "2" vanished
+      Old area: 10,000 cm²
+      New area: none
+      Change:   -10,000 cm²
+      Box:      x 0 to 100, y 0 to 100
+
+    150 cm "2" appeared
+      Old area: none
+      New area: 10,000 cm²
+      Change:   +10,000 cm²
+      Box:      x 0 to 100, y 0 to 100
+    """
+  with_tool(() => {
+    expect compare_days(previous, current, "--tolerance 1000000 --dry-run --match place")
+      == CommandResult { stdout: digest_of("1,000,000 cm²", [entries], is_by_place: true) }
   })
 }

@@ -117,3 +117,31 @@ test "a crossed outline that's exported with points is unchanged" {
       }
   })
 }
+
+test "an outline that only touches itself has an area, and isn't named" {
+  current = [
+    contour(50, "saddle", "[[0,0],[200,200],[400,0],[400,400],[200,200],[0,400]]"),
+    contour(50, "spike", "[[0,0],[400,0],[900,100],[400,0],[400,400]]"),
+    contour(50, "pinwheel", "[[600,200],[200,200],[400,0],[600,0],[0,200],[0,0]]"),
+  ]
+  entries = """
+    50 cm "pinwheel" appeared
+      Old area: none
+      New area: 60,000 cm²
+      Change:   +60,000 cm²
+
+    50 cm "saddle" appeared
+      Old area: none
+      New area: 80,000 cm²
+      Change:   +80,000 cm²
+
+    50 cm "spike" appeared
+      Old area: none
+      New area: 80,000 cm²
+      Change:   +80,000 cm²
+    """
+  with_tool(() => {
+    expect compare_days([], current, "--tolerance 0 --dry-run")
+      == CommandResult { stdout: digest_of("0 cm²", [entries]) }
+  })
+}

@@ -99,3 +99,11 @@ test "a whole pair and an escaped backslash are no mistake" {
       == CommandResult { stdout: digest_of("10,000 cm²", [entry]) }
   })
 }
+
+test "a misspelled field stops the run, so that no note is lost" {
+  misspelled = wider_basin.replace(`"note":""`, `"notes":"Soft."`)
+  with_tool(() => {
+    result = compare_days([basin], [misspelled], "--tolerance 10000 --dry-run")
+    expect result.exit_code == 2 and result.stdout == "" and result.stderr.contains("notes")
+  })
+}

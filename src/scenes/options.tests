@@ -34,8 +34,10 @@ fn once_each(options: [Text]) -> Text { options.map(option => uses_of(option)[0]
 
 test "a bad address is refused even on a quiet day" {
   with_tool(() => {
-    result = run_command("mon mon --tolerance 0 --from field@example.com --to geo")
-    expect result.exit_code == 2 and result.stderr.contains("must be an address")
+    arguments = "mon mon --tolerance 0 --from field@example.com --to geo"
+    result = run_command(arguments + each("", " --dry-run"))
+    expect result.exit_code == 2 and result.stdout == ""
+    expect result.stderr.contains("--to") and result.stderr.contains("must be an address")
   })
 }
 

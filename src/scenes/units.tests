@@ -147,3 +147,32 @@ test "with square metres, levels and boxes stay in centimetres" {
       == CommandResult { stdout: text, stderr: warning("n.json", 100, "1") }
   })
 }
+
+test "a figure in square metres has as many places as it needs to be exact" {
+  previous = [contour(50, "basin", patch(0, 7237, 0, 7237))]
+  current = [
+    contour(50, "basin", patch(0, 7237, 0, 7001)),
+    contour(100, "core", patch(0, 5, 0, 10)),
+    contour(150, "speck", "[[0,0],[1,0],[0,1]]"),
+  ]
+  entries = """
+    50 cm "basin" shrank
+      Old area: 5,237.4169 m²
+      New area: 5,066.6237 m²
+      Change:   -170.7932 m²
+
+    100 cm "core" appeared
+      Old area: none
+      New area: 0.005 m²
+      Change:   +0.005 m²
+
+    150 cm "speck" appeared
+      Old area: none
+      New area: 0.00005 m²
+      Change:   +0.00005 m²
+    """
+  with_tool(() => {
+    expect compare_days(previous, current, "--tolerance 25 --dry-run --units m2")
+      == CommandResult { stdout: digest_of("0.0025 m²", [entries]) }
+  })
+}

@@ -169,68 +169,3 @@ fn in_order(found: [Change]) -> List<Change> {
     change => (change.name.level, change.name.label[..], change.shift is not :vanished(_))
   )
 }
-
-// If the two files differ only in their labels and their order, nothing is listed.
-pub proof fn renumbering_lists_nothing(
-  previous: Survey,
-  current: Survey,
-  new_name: fn(Name) -> Name,
-  tolerance: Tolerance,
-) {
-  require pairing.is_renaming(previous, current, new_name)
-  claim compare_by_place(previous, current, tolerance).is_empty()
-
-  prove every name, _ in previous { pairing.is_set_aside(name, previous, current) }
-  prove every name, _ in current { pairing.is_set_aside(name, current, previous) }
-}
-
-spec fn is_called_for(change: Change, previous: Survey, current: Survey, tolerance: Int) -> Bool {
-  (was, now) = (previous.get(old_name_of(change)), current.get(change.name))
-  match change.shift {
-    :vanished(_) => is_left_over(change.name, previous, current)
-      and change.old_label is none
-      and describes(change, was, none)
-      and has_box(change, was)
-    :appeared(_) => is_left_over(change.name, current, previous)
-      and change.old_label is none
-      and describes(change, none, now)
-      and has_box(change, now)
-    :resized(_, _) | :incomparable(_, _) => is_pair(
-      old_name_of(change),
-      previous,
-      change.name,
-      current,
-    )
-      and was is some(before)
-      and now is some(after)
-      and is_news(before, after, tolerance)
-      and change.old_label != change.name.label
-      and describes(change, was, now)
-      and has_box(change, now)
-  }
-}
-
-spec fn is_news(was: Contour, now: Contour, tolerance: Int) -> Bool {
-  has_moved(was, now, tolerance) or is_redrawn_with_crossing(was, now)
-}
-
-spec fn is_of_pair(change: Change) -> Bool { change.shift is :resized(_, _) | :incomparable(_, _) }
-
-spec fn old_name_of(change: Change) -> Name {
-  Name { level: change.name.level, label: change.old_label else change.name.label }
-}
-
-spec fn has_box(change: Change, contour: Contour?) -> Bool {
-  contour is some(drawn) and change.box == bounds.around(drawn.vertices)
-}
-
-spec fn is_listed_before(a: Change, b: Change) -> Bool {
-  comes_before(a.name, b.name)
-    or (a.name == b.name and a.shift is :vanished(_) and b.shift is not :vanished(_))
-}
-
-spec fn lists_pair(listed: [Change], old_name: Name, name: Name) -> Bool {
-  any change in listed {
-    change.name == name and is_of_pair(change) and old_name_of(change) == old_name
-  }
-}

@@ -1,6 +1,7 @@
-// Decides which contours the geologist has to hear about.
+// Decides which contours the geologist has to hear about. Each way of matching finds those that
+// are gone, fresh or redrawn, and builds and sorts their entries with the functions here.
 import ./bounds { Bounds }
-import ./pairing { is_left_over, is_pair }
+import ./pairing { are_distinct, is_left_over, is_pair }
 import ./polygon { Area, area, is_unchanged }
 import ./survey { Contour, Name, Survey }
 
@@ -42,6 +43,22 @@ pub fn compare(
   }
 }
 
+fn vanished(name: Name, was: Contour) -> Change {
+  Change { name, shift: :vanished(was.area()), note: was.note }
+}
+
+fn appeared(name: Name, now: Contour) -> Change {
+  Change { name, shift: :appeared(now.area()), note: now.note }
+}
+
+// Returns none if the contour isn't to be listed.
+fn compared(name: Name, was: Contour, now: Contour, tolerance: Tolerance) -> Change? {
+  claim (result is not none) == is_news(was, now, tolerance)
+
+  shift = try shift_between(was, now, tolerance)
+  Change { name, shift, note: now.note }
+}
+
 fn shift_between(was: Contour, now: Contour, tolerance: Tolerance) -> Shift? {
   claim if is_unchanged(was.vertices, now.vertices) { result is none }
 
@@ -61,4 +78,37 @@ fn shift_between(was: Contour, now: Contour, tolerance: Tolerance) -> Shift? {
 
 fn is_past_tolerance(before: Area, after: Area, tolerance: Tolerance) -> Bool {
   (after.halves - before.halves).abs() > 2 * i128(tolerance)
+}
+
+// The order is by level and then by label. Of two that share both, the one that vanished is first.
+fn in_order(
+  take gone: List<Change>,
+  take fresh: List<Change>,
+  take redrawn: List<Change>,
+) -> List<Change> {
+  // These rule out a tie, so the order never depends on that of the files.
+  proved require are_distinct(names_of(gone)),
+    are_distinct(names_of(fresh)),
+    are_distinct(names_of(redrawn))
+  proved require every a in fresh {
+    every b in redrawn { a.name != b.name }
+  }
+
+  proved require every change in gone { change.shift is :vanished(_) }
+  proved require every change in fresh { change.shift is :appeared(_) }
+  proved require every change in redrawn { is_of_pair(change) }
+
+  claim every change in gone { result.has(change) }
+  claim every change in fresh { result.has(change) }
+  claim every change in redrawn { result.has(change) }
+  claim every change in result { gone.has(change) or fresh.has(change) or redrawn.has(change) }
+  claim every j in 0..result.size {
+    every i in 0..j { is_listed_before(result[i], result[j]) }
+  }
+
+  var listed = gone + fresh + redrawn
+  listed.sort_by(
+    change => (change.name.level, change.name.label[..], change.shift is not :vanished(_))
+  )
+  listed
 }

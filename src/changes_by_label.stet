@@ -1,7 +1,6 @@
 // The changes between contours that have the same level and label.
 part of changes
 
-// Lists the changes in order of level, and then of label.
 pub fn compare_by_label(previous: Survey, current: Survey, tolerance: Tolerance) -> List<Change> {
   // A contour that vanishes or appears is always listed, with its area and note.
   claim every name, contour in previous {
@@ -58,27 +57,11 @@ pub fn compare_by_label(previous: Survey, current: Survey, tolerance: Tolerance)
     every i in 0..j { comes_before(result[i].name, result[j].name) }
   }
 
-  names = previous.keys() + current.keys().filter(name => not previous.has(name))
-  prove every j in 0..names.size {
-    every i in 0..j { names[i] != names[j] }
-  }
-
-  found = names.filter_map(name => change_of(name, previous, current, tolerance))
-  prove every j in 0..found.size {
-    every i in 0..j { found[i].name != found[j].name }
-  }
-
-  found.sorted_by(change => (change.name.level, change.name.label[..]))
-}
-
-fn change_of(name: Name, previous: Survey, current: Survey, tolerance: Tolerance) -> Change? {
-  claim if result is some(change) { change.name == name }
-
-  now = current.get(name) else {
-    gone = try previous.get(name)
-    return Change { name, shift: :vanished(gone.area()), note: gone.note }
-  }
-
-  was = previous.get(name) else return Change { name, shift: :appeared(now.area()), note: now.note }
-  Change { name, shift: try shift_between(was, now, tolerance), note: now.note }
+  gone =
+    previous.filter_map((name, was) => if current.has(name) { none } else { vanished(name, was) })
+  fresh =
+    current.filter_map((name, now) => if previous.has(name) { none } else { appeared(name, now) })
+  redrawn =
+    current.filter_map((name, now) => compared(name, try previous.get(name), now, tolerance))
+  in_order(gone, fresh, redrawn)
 }

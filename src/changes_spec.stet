@@ -38,6 +38,8 @@ spec fn has_area(contour: Contour?, size: Area?) -> Bool {
   not drawn.crosses_itself and known.halves == polygon.shoelace(drawn.vertices).abs()
 }
 
+spec fn names_of(listed: [Change]) -> List<Name> { listed.map(change => change.name) }
+
 spec fn comes_before(a: Name, b: Name) -> Bool {
   a.level < b.level or (a.level == b.level and a.label < b.label)
 }
@@ -50,29 +52,39 @@ spec fn is_listed_before(a: Change, b: Change) -> Bool {
 // By place, the entry is of a contour that's left over or of a pair that's news, and all that it
 // says is right.
 spec fn is_called_for(change: Change, previous: Survey, current: Survey, tolerance: Int) -> Bool {
+  is_due_as_vanished(change, previous, current)
+    or is_due_as_appeared(change, previous, current)
+    or is_due_as_pair(change, previous, current, tolerance)
+}
+
+spec fn is_due_as_vanished(change: Change, previous: Survey, current: Survey) -> Bool {
+  was = previous.get(change.name)
+  change.shift is :vanished(_)
+    and is_left_over(change.name, previous, current)
+    and change.old_label is none
+    and describes(change, was, none)
+    and has_box(change, was)
+}
+
+spec fn is_due_as_appeared(change: Change, previous: Survey, current: Survey) -> Bool {
+  now = current.get(change.name)
+  change.shift is :appeared(_)
+    and is_left_over(change.name, current, previous)
+    and change.old_label is none
+    and describes(change, none, now)
+    and has_box(change, now)
+}
+
+spec fn is_due_as_pair(change: Change, previous: Survey, current: Survey, tolerance: Int) -> Bool {
   (was, now) = (previous.get(old_name_of(change)), current.get(change.name))
-  match change.shift {
-    :vanished(_) => is_left_over(change.name, previous, current)
-      and change.old_label is none
-      and describes(change, was, none)
-      and has_box(change, was)
-    :appeared(_) => is_left_over(change.name, current, previous)
-      and change.old_label is none
-      and describes(change, none, now)
-      and has_box(change, now)
-    :resized(_, _) | :incomparable(_, _) => is_pair(
-      old_name_of(change),
-      previous,
-      change.name,
-      current,
-    )
-      and was is some(before)
-      and now is some(after)
-      and is_news(before, after, tolerance)
-      and change.old_label != change.name.label
-      and describes(change, was, now)
-      and has_box(change, now)
-  }
+  is_of_pair(change)
+    and is_pair(old_name_of(change), previous, change.name, current)
+    and was is some(before)
+    and now is some(after)
+    and is_news(before, after, tolerance)
+    and change.old_label != change.name.label
+    and describes(change, was, now)
+    and has_box(change, now)
 }
 
 spec fn is_of_pair(change: Change) -> Bool { change.shift is :resized(_, _) | :incomparable(_, _) }

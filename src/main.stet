@@ -8,6 +8,7 @@ import system
 import server/mail
 import ./changes
 import ./characters
+import ./command_line { Email, Options }
 import ./delivery
 import ./digest
 import ./page
@@ -17,44 +18,6 @@ claim never uses network except [mail.send]
 
 // If a plain print is lost, the runtime overrules main's exit code. Only --help may risk that.
 claim never uses Console.print except [cli.read, cli.report, io.write_stdout]
-
-// Compares two days' isopach contours, and mails a digest if an enclosed area has changed.
-// Set SMTP to the mail relay's HOST:PORT, and SMTP_LOGIN to user:password@HOST if it needs a login.
-data Options {
-  previous: cli.File,
-  current: cli.File,
-  tolerance: changes.Tolerance,  // how many square centimetres an area may change by unreported
-  from: Email,  // the digest's sender
-  to: Email,  // the geologist
-  matching: changes.Matching = :label,  // what to pair the two days' contours by
-  units: digest.Units = :cm2,  // what to show areas in; --tolerance stays in cm2
-  local_relay: Bool,  // use a relay on this machine, without TLS
-  dry_run: Bool,  // print the digest, and send nothing
-}
-
-Options is cli.Cli {
-  previous as "PREVIOUS",
-  current as "NEW",
-  tolerance as "--tolerance CM2",
-  from as "--from ADDRESS",
-  to as "--to ADDRESS",
-  matching as "--match",
-  units as "--units"
-}
-
-type Email = Text
-  where smtp.Address.parse(it) is not none, "must be an address such as ann@example.com"
-
-// The library's `reject_repeats` lets a switch through. In a command line that it has accepted, any
-// word that starts with two dashes is an option, until a `--` by itself ends them.
-fn repeated_switch(words: [Text]) -> Text? {
-  for at, word in words {
-    if word == "--" { break }
-    if word.starts_with("--") and words[..at].has(word) { return word }
-  }
-
-  none
-}
 
 type BadFile { message: Text }
 
@@ -233,7 +196,10 @@ fn main() -> u8 {
 
   claim run.calls.size <= 1
   claim after cli.read<Options>(_, _, _, _, _) returned _ {
-    run called or repeated_switch returned some(_)
+    run called
+      or any Env.args returned words {
+        command_line.repeats_a_switch(words.map(word => word.text()))
+      }
   }
 
   // What's printed is what the run returned, and a dry run only succeeds if it was printed.
@@ -250,11 +216,7 @@ fn main() -> u8 {
   // Nothing else sends mail, so what's claimed of `run` is true of the whole command.
   claim never uses network except [run]
 
-  options = cli.read<Options>("isopach", reject_repeats: true) catch e { return cli.report(e) }
-  if repeated_switch(Env.args().map(word => word.text())) is some(switch) {
-    return cli.report(cli.invalid("isopach", "{system.unquoted_line(switch)} was given twice"))
-  }
-
+  options = command_line.read() catch e { return cli.report(e) }
   output = run(options) catch failure {
     return match failure {
       BadFile(file) => report_error(2, file.message)

@@ -1,55 +1,21 @@
 // The command: reads two days' contours, and mails what changed between them.
 import cli
 import io
-import json
 import settings
 import smtp
-import system
 import server/mail
 import ./changes
-import ./characters
 import ./command_line { Email, Options }
 import ./delivery
 import ./digest
+import ./messages { report_error }
 import ./page
-import ./survey
+import ./survey_files { BadFile, read_survey, warn_of_crossings }
 
 claim never uses network except [mail.send]
 
 // If a plain print is lost, the runtime overrules main's exit code. Only --help may risk that.
 claim never uses Console.print except [cli.read, cli.report, io.write_stdout]
-
-type BadFile { message: Text }
-
-fn read_survey(file: cli.File) -> survey.Survey {
-  claim if succeeds {
-    any io.read(path, _) returned source {
-      path == file.path() and survey.parse(source) returns parsed and identical(parsed, result)
-    }
-  }
-
-  claim if fails { io.read failed _ or survey.parse failed _ }
-
-  survey.parse(io.read(file.path())) catch e {
-    message = match e {
-      io.Error(cause) => "{cause.unquoted()}"
-      json.Error(cause) => "{file.text()}: {cause}"
-      characters.BadCharacter(bad) => "{file.text()}: {bad.message()}"
-      survey.RepeatedName(repeated) => "{file.text()}: {repeated.message()}"
-    }
-
-    fail BadFile { message }
-  }
-}
-
-// Names each contour that the field team has to redraw, whether or not the digest lists it.
-fn warn_of_crossings(file: cli.File, contours: survey.Survey) {
-  for name, contour in contours {
-    if contour.crosses_itself {
-      _ = report_error(0, "{file.text()}: the contour {name.title()} crosses itself")
-    }
-  }
-}
 
 fn mailbox(email: Email) -> smtp.Mailbox {
   smtp.Mailbox { name: "", address: smtp.Address.parse(email) else panic("an Email is an address") }
@@ -176,10 +142,6 @@ fn run(options: Options) -> Text {
   "Mailed a digest of {listed.size.with_noun("contour", "contours")} to {options.to}.\n"
 }
 
-fn report_error(exit_code: u8, message: Str) -> u8 {
-  io.report(exit_code, "isopach: {system.unquoted_line(message)}")
-}
-
 fn main() -> u8 {
   claim if result == 0 { run never failed }
 
@@ -229,7 +191,9 @@ fn main() -> u8 {
 
   io.write_stdout(output) catch e {
     // A dry run is only there to print. A real run has done its job, and mustn't be repeated.
-    return report_error(if options.dry_run { 1 } else { 0 }, "output was lost: {e.unquoted()}")
+    complaint = "output was lost: {e.unquoted()}"
+    if options.dry_run { return report_error(1, complaint) }
+    messages.warn(complaint)
   }
 
   0

@@ -1,7 +1,7 @@
 // The options, and which command lines are refused.
 import cli
-import smtp
 import system
+import ./addresses { Email }
 import ./changes
 import ./digest
 
@@ -28,9 +28,6 @@ pub Options is cli.Cli {
   matching as "--match",
   units as "--units"
 }
-
-pub type Email = Text
-  where smtp.Address.parse(it) is not none, "must be an address such as ann@example.com"
 
 pub fn read() -> Options {
   options = cli.read<Options>("isopach", reject_repeats: true)

@@ -38,6 +38,13 @@ pub fn send(relay: mail.Relay, message: smtp.Mail) {
   claim succeeds == mail.send returned :accepted(_)
   claim mail.send.calls.size == 1
 
+  // If the relay didn't accept the mail, the failure says what became of it.
+  claim if mail.send returned :outcome_unknown(_) | :partly_accepted(_) {
+    fails Failure(:unconfirmed)
+  }
+
+  claim if mail.send returned :rejected(_) | :retry(_) { fails Failure(:not_sent(_)) }
+
   match mail.send(relay, message, waits) {
     :accepted(_) => {}
     :outcome_unknown(_) | :partly_accepted(_) => fail Failure.unconfirmed

@@ -15,6 +15,9 @@ const login_rule =
 // Once the relay has the whole mail, giving up early would leave it unknown whether it was sent.
 const waits = mail.Options { command_timeout: 60s, final_reply_timeout: 10m }
 
+// In SMTP, a 4xx reply refuses for now, and a 5xx for good.
+const lowest_refusal = 400
+
 const no_greeting =
   "the relay took the connection but didn't greet, and TLS from the start only works on port 465"
 
@@ -52,23 +55,31 @@ pub fn send(relay: mail.Relay, message: smtp.Mail) {
   }
 }
 
+// A receipt has the step at which the exchange ended, and the code and words of the reply there.
 fn reason(receipt: mail.Receipt) -> Text {
   if receipt.connect_error is some(error) { return "couldn't connect to the relay: {error}" }
+  if receipt.code >= lowest_refusal { refusal(receipt) } else { breakdown(receipt) }
+}
 
-  // The library drops the words of this reply, since they may repeat the password.
-  if receipt.stage is :sign_in and receipt.code >= 400 {
-    return "the relay answered {receipt.code} to the login in SMTP_LOGIN"
+fn refusal(receipt: mail.Receipt) -> Text {
+  // The library drops the words of a reply to the login, since they may repeat the password.
+  words = if receipt.stage is :sign_in { "to the login in SMTP_LOGIN" } else { receipt.message }
+  "the relay answered {receipt.code} {words}"
+}
+
+// Says why an exchange ended though the relay refused nothing.
+fn breakdown(receipt: mail.Receipt) -> Text {
+  match receipt.stage {
+    // The code is 0 if no SMTP reply came. With no words either, the relay stayed silent or hung
+    // up. With some, it spoke another protocol, and the advice about TLS would mislead.
+    :greeting if receipt.code == 0 and receipt.message.is_empty() => no_greeting
+
+    // 250 is success, and that reply lists what the relay offers. So it's the library that gave up,
+    // as it does if the list lacks STARTTLS, or a login that it can use.
+    :hello if receipt.code == 250 => "the relay doesn't offer TLS, or doesn't take a password login"
+
+    // The mail couldn't be written, so the relay wasn't tried, and the words are the library's.
+    :invalid => receipt.message
+    else => "the exchange with the relay broke off at the step \"{receipt.stage.name}\""
   }
-
-  if receipt.code >= 400 { return "the relay answered {receipt.code} {receipt.message}" }
-  if receipt.stage is :greeting and receipt.code == 0 and receipt.message.is_empty() {
-    return no_greeting
-  }
-
-  if receipt.stage is :hello and receipt.code == 250 {
-    return "the relay doesn't offer TLS, or doesn't take a password login"
-  }
-
-  if receipt.stage is :invalid { return receipt.message }
-  "the exchange with the relay broke off at the step \"{receipt.stage.name}\""
 }

@@ -2,8 +2,9 @@
 // are gone, fresh or redrawn, and builds and sorts their entries with the functions here.
 import ./bounds { Bounds }
 import ./pairing { are_distinct, is_left_over, is_pair }
-import ./polygon { Area, area, is_unchanged }
+import ./polygon { Area, area }
 import ./survey { Contour, Name, Survey }
+import ./unchanged { is_unchanged }
 
 part changes_by_label, changes_by_place, changes_spec
 
@@ -62,7 +63,7 @@ fn compared(name: Name, was: Contour, now: Contour, tolerance: Tolerance) -> Cha
 fn shift_between(was: Contour, now: Contour, tolerance: Tolerance) -> Shift? {
   claim if is_unchanged(was.vertices, now.vertices) { result is none }
 
-  proof polygon.unchanged_keeps_area(was.vertices, now.vertices)
+  proof unchanged.keeps_area(was.vertices, now.vertices)
   match (was.area(), now.area()) {
     (some(before), some(after)) => if is_past_tolerance(before, after, tolerance) {
       :resized(before, after)
@@ -70,7 +71,7 @@ fn shift_between(was: Contour, now: Contour, tolerance: Tolerance) -> Shift? {
       none
     }
     (before, after) => {
-      if polygon.has_same_vertices(was.vertices, now.vertices) { return none }
+      if unchanged.has_same_vertices(was.vertices, now.vertices) { return none }
       :incomparable(before, after)
     }
   }

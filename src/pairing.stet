@@ -1,8 +1,9 @@
 // Pairs yesterday's contours with today's by where they lie. A label is only used to say which
 // contour is meant.
 import ./bounds { Bounds }
-import ./polygon { Point, is_standard, is_unchanged, standard_drawing }
+import ./polygon { Point }
 import ./survey { Level, Name, Survey }
+import ./unchanged { is_standard, is_unchanged, standard_drawing }
 
 part pairing_spec, pairing_lemmas
 

@@ -71,7 +71,7 @@ fn model_rings(day: Survey, other_day: Survey) -> List<Ring> {
   day.filter_map((name, contour) => {
     is_set_aside = other_day.any(
       (other, twin) => other.level == name.level
-        and polygon.has_same_vertices(contour.vertices, twin.vertices)
+        and unchanged.has_same_vertices(contour.vertices, twin.vertices)
     )
     if is_set_aside { return none }
     xs = contour.vertices.map(point => point.x).sorted()

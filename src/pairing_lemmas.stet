@@ -100,6 +100,6 @@ proof fn lookup_finds_twins(drawing: Drawing, vertices: [Point], drawn: Set<Draw
       }
     }
   } by {
-    polygon.standard_drawings_agree(vertices, twin.vertices, drawing.vertices, other.vertices)
+    unchanged.standard_drawings_agree(vertices, twin.vertices, drawing.vertices, other.vertices)
   }
 }

@@ -1,5 +1,53 @@
-// Why two outlines have the same standard drawing just if their vertices are unchanged.
-part of polygon
+// Why outlines with unchanged vertices have the same area, and why two outlines have the same
+// standard drawing just if their vertices are unchanged.
+part of unchanged
+
+// This is why the comparison needn't look at the vertices of an outline that has an area.
+pub proof fn keeps_area(a: [Point], b: [Point]) {
+  claim if is_unchanged(a, b) { shoelace(a).abs() == shoelace(b).abs() }
+
+  repeats_are_ignored(a)
+
+  // Both outlines are reduced to their corners, and then those are compared.
+  repeats_are_ignored(b)
+  along_reversed(corners(a))
+  cycle_keeps_shoelace(corners(a), corners(b))
+  cycle_keeps_shoelace(corners(a).reversed(), corners(b))
+}
+
+proof fn cycle_keeps_shoelace(a: [Point], b: [Point]) {
+  claim if is_same_cycle(a, b) { shoelace(a) == shoelace(b) }
+
+  prove every start in 1..a.size { shoelace(rotated(a, start)) == shoelace(a) } by {
+    along_joined(a[..start], a[start..])
+    along_joined(a[start..], a[..start])
+  }
+}
+
+proof fn repeats_are_ignored(vertices: [Point]) {
+  claim shoelace(corners(vertices)) == shoelace(vertices)
+
+  along_deduped(vertices)
+}
+
+proof fn along_deduped(path: [Point]) {
+  claim along(path.deduped()) == along(path)
+  claim path.deduped().first() == path.first() and path.deduped().last() == path.last()
+
+  if path.size > 0 { along_deduped(path[..path.size - 1]) }
+}
+
+pub proof fn standard_drawings_agree(
+  a: [Point],
+  b: [Point],
+  standard_a: [Point],
+  standard_b: [Point],
+) {
+  require is_standard(standard_a, a), is_standard(standard_b, b)
+  claim (standard_a == standard_b) == is_unchanged(a, b)
+
+  first_drawings_agree(corners(a), corners(b), standard_a, standard_b)
+}
 
 proof fn first_drawings_agree(a: [Point], b: [Point], first_a: [Point], first_b: [Point]) {
   require is_first_drawing(first_a, a), is_first_drawing(first_b, b)

@@ -23,14 +23,14 @@ pub fn find_bad(source: [u8], cause: json.Cause) -> BadCharacter? {
   }
 
   text = source.strip_prefix("\u{feff}") else source
-  if text.find_invalid_utf8() is some(at) { return placed(:invalid_byte, text[..at]) }
+  if text.find_invalid_utf8() is some(at) { return bad_character_after(:invalid_byte, text[..at]) }
 
   // A syntax error has its own message, and a file that's cut short may end inside a whole pair.
   if cause is :not_json { return none }
-  placed(:half_pair, text[..try find_half_pair(text)])
+  bad_character_after(:half_pair, text[..try find_half_pair(text)])
 }
 
-fn placed(mistake: Mistake, before: [u8]) -> BadCharacter {
+fn bad_character_after(mistake: Mistake, before: [u8]) -> BadCharacter {
   claim result.mistake == mistake and comes_after(before, result)
 
   line_start = if before.find_last('\n') is some(line_feed) { line_feed + 1 } else { 0 }

@@ -1,7 +1,9 @@
 // Reads a coordinate from JSON by its exact value, so that 300, 300.0 and 3e2 are all the same.
 import format
 import json { Json }
-import ./polygon { Coordinate }
+import ./polygon { Coordinate, max_coordinate }
+
+const range_rule = "must be -{max_coordinate} to {max_coordinate}"
 
 // Neither of the library's readers will do. An Int's refuses 300.0, and a Decimal's accepts "300".
 pub data JsonCoordinate { cm: Coordinate }
@@ -13,7 +15,7 @@ pub JsonCoordinate is Json {
     match try input.json(source => read(source)) {
       :coordinate(cm) => JsonCoordinate { cm }
       :not_whole => input.read_or_unfit(none, "must be a whole number")
-      :too_far => input.read_or_unfit(none, "must be -10000000000 to 10000000000")
+      :too_far => input.read_or_unfit(none, range_rule)
     }
   }
 }
@@ -30,5 +32,9 @@ fn read(source: Str) -> Reading {
   }
 
   // It's a fraction, or too large for an Int. The float only chooses between the two messages.
-  if source.to_float() is some(rough) and rough.abs() <= 1e10 { :not_whole } else { :too_far }
+  if source.to_float() is some(rough) and rough.abs() <= F64(max_coordinate) {
+    :not_whole
+  } else {
+    :too_far
+  }
 }

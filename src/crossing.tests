@@ -50,7 +50,7 @@ fn winding_around(vertices: [Point], x: Int, y: Int) -> Int {
   winding
 }
 
-test "an outline is accepted just when it winds once around its ground, all one way" (
+test "an outline crosses itself unless it winds once around its ground, all one way" (
   corners: List<(Small, Small)>,
 ) {
   var vertices = List<Point>()
@@ -163,18 +163,18 @@ test "an outline of any slopes gets the model's answer, however it's drawn" (cor
 
 // Generated edges seldom share a point, so these outlines zigzag across one strip at every choice
 // of heights.
-test "so does every outline that runs to and fro between two upright lines" {
+test "every outline that runs to and fro between two upright lines gets the model's answer" {
   first = each(0..3)
-  var accepted = 0
+  var sound_count = 0
   for choice in 0..3.pow(7) {
     heights = [first] + List.filled_by(7, i => choice / 3.pow(i) % 3)
     vertices = List.filled_by(8, i => Point { x: [0, 3, 3, 0][i % 4], y: heights[i] })
     is_sound = is_wound_once(vertices)
     expect crosses_itself(vertices) == not is_sound
-    if is_sound { accepted += 1 }
+    if is_sound { sound_count += 1 }
   }
 
-  expect accepted > 0
+  expect sound_count > 0
 }
 
 test "edges that miss a shared point by a hair cross, even in the largest outline" {
@@ -197,7 +197,7 @@ test "a pinwheel doesn't hide a crossing beside it in the same strip" {
   expect crosses_itself(pinwheel + outline([(0, 3), (6, 5), (6, 3), (0, 5)]))
 }
 
-test "nor in the last strip, where no later count of the windings would show it" {
+test "a pinwheel doesn't hide a crossing in the last strip, where no later count would show it" {
   pinwheel = outline([(0, 0), (6, 2), (6, 1), (0, 1), (0, 2), (6, 0), (6, 3), (0, 3)])
   expect not crosses_itself(pinwheel + outline([(0, 4), (6, 4), (6, 6), (0, 6)]))
   expect crosses_itself(pinwheel + outline([(0, 4), (6, 6), (6, 4), (0, 6)]))

@@ -64,7 +64,8 @@ fn random_day(edit rng: random.Rng) -> Survey {
   day
 }
 
-// A model, from the ticket's words. It uses nothing of bounds.stet, and no standard drawing.
+// A model of README.md's rules for matching by place. It uses nothing of bounds.stet, and no
+// standard drawing.
 data Ring { name: Name, sides: List<Int> }
 
 fn model_rings(day: Survey, other_day: Survey) -> List<Ring> {

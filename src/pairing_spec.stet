@@ -1,5 +1,5 @@
-// The rules for pairing by place, in the ticket's words. The code in pairing.stet is proved against
-// these, so keep the two apart.
+// The rules for pairing by place, as README.md gives them. The code in pairing.stet is proved
+// against these, so keep the two apart.
 part of pairing
 
 pub spec fn is_pair(was: Name, previous: Survey, now: Name, current: Survey) -> Bool {

@@ -1,7 +1,9 @@
 // Closed polygons with vertices in whole centimetres, and the exact areas that they enclose.
 
 // 100,000 km either way holds any map grid on Earth, and keeps the arithmetic within an i128.
-pub type Coordinate = Int where -10_000_000_000 <= it <= 10_000_000_000
+pub const max_coordinate = 10_000_000_000
+
+pub type Coordinate = Int where -max_coordinate <= it <= max_coordinate
 
 pub data Point { x: Coordinate, y: Coordinate }
 

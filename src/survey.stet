@@ -8,7 +8,8 @@ import ./polygon { Area, Point }
 pub type Centimetres = Decimal(3)
 pub type Level = Centimetres where it >= 0, "can't be negative"
 
-// What a contour is matched by from one day to the next.
+// What tells a contour from the others in its file. It only links two days' contours if they're
+// matched by label.
 pub data Name { level: Level, label: Text }
 
 // The crossing check can be slow, so it's done once and its answer is kept.

@@ -1,3 +1,4 @@
+import ./pieces { Piece }
 import ./survey { Name }
 
 const days = Comparison { previous_file: "mon.json", current_file: "tue.json", tolerance: 5000 }
@@ -258,15 +259,6 @@ test "a long label can't pass for a figure" {
 test "a file's name can't pass for an entry" {
   comparison = Comparison { ..days, current_file: "tue\n\n60 cm \"b\" vanished" }
   expect not body(comparison, []).contains("\n60 cm \"b\" vanished\n")
-}
-
-table Piece       | text: Str {
-  letter          | "a"
-  kanji           | "泥"
-  space           | " "
-  tab             | "\t"
-  line_feed       | "\n"
-  carriage_return | "\r"
 }
 
 type Runs = List<(Piece, u8)> where it.size <= 8

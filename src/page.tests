@@ -1,3 +1,5 @@
+import ./pieces { PlainPiece }
+
 fn page_of(text: Str, indent: Indent = 0) -> Text {
   var page = Page.new()
   page.add(text, indent)
@@ -48,18 +50,12 @@ test "a word that's too long for a line is split between characters" {
   expect wrap("x" + "🪨".repeat(300)) == ["x" + "🪨".repeat(224), "🪨".repeat(76)]
 }
 
-table Piece | text: Str {
-  letter    | "a"
-  space     | " "
-  word      | "clay "
-  accent    | "é"
-  kanji     | "泥"
-  emoji     | "🪨"
-}
-
 type Times = Int where 0 <= it <= 1200
 
-test "a long note's lines fit, and hold all of it" (runs: List<(Piece, Times)>, indent: Indent) {
+test "a long note's lines fit, and hold all of it" (
+  runs: List<(PlainPiece, Times)>,
+  indent: Indent,
+) {
   note = runs.map(((piece, times)) => piece.text.repeat(times)).join("") + "."
   var rejoined = ""
   for i, line in page_of(note, indent).lines() {

@@ -4,13 +4,14 @@ import base64
 import decimal
 import email
 import email.policy
-import json
 import math
 import os
 import socket
 import ssl
 import subprocess
 import threading
+
+import isopach
 
 
 class Relay:
@@ -67,19 +68,14 @@ class Relay:
 def run(previous, current, flags=("--local-relay",), settings=None,
         stdout=subprocess.PIPE, stderr=subprocess.PIPE, **behaviour):
     """Returns the finished process, and the relay that it spoke to."""
-    for name, contours in [("previous.json", previous), ("new.json", current)]:
-        with open(name, "w", encoding="utf-8") as file:
-            json.dump({"contours": contours}, file, ensure_ascii=False)
-
+    isopach.write_days(previous, current)
     relay = Relay(**behaviour)
     with socket.create_server(("127.0.0.1", 0)) as server:
         thread = threading.Thread(target=relay.serve, args=[server], daemon=True)
         thread.start()
-        result = subprocess.run(
-            [os.environ["PROGRAM"], "previous.json", "new.json", "--tolerance", "100",
-             "--from", "field@example.com", "--to", "geo@example.com", *flags],
-            env={"SMTP": f"127.0.0.1:{server.getsockname()[1]}", **(settings or {})},
-            stdout=stdout, stderr=stderr, encoding="utf-8", timeout=120)
+        settings = {"SMTP": f"127.0.0.1:{server.getsockname()[1]}", **(settings or {})}
+        result = isopach.compare(*flags, tolerance=100, settings=settings, timeout=120,
+                                 stdout=stdout, stderr=stderr)
         thread.join(timeout=10)
     return result, relay
 
@@ -103,7 +99,7 @@ def ring(label, radius, count, note=""):
         reach = radius * (1 + 0.2 * math.sin(9 * angle))
         vertices.append([3_250_000_000 + round(reach * math.cos(angle)),
                          590_000_000 + round(reach * math.sin(angle))])
-    return {"level_cm": 50, "label": label, "vertices": vertices, "note": note}
+    return isopach.contour(label, vertices, note)
 
 
 def area_in_halves(contour):
@@ -167,7 +163,7 @@ def test_a_large_site_with_crossings():
     assert b'50 cm "A" vanished\r\n' in relay.mail
     assert result.stderr.splitlines() == [
         f'isopach: {file}: the contour 50 cm "{label}" crosses itself'
-        for file in ["previous.json", "new.json"] for label, _ in sizes
+        for file in [isopach.PREVIOUS, isopach.NEW] for label, _ in sizes
     ], result.stderr[-2000:]
 
 

@@ -1,10 +1,9 @@
 #!/usr/bin/env python3
 """Matches sites of 10,000 contours at one level by place, on the built program."""
 import itertools
-import json
-import os
 import random
-import subprocess
+
+import isopach
 
 COUNT = 10_000
 shuffler = random.Random(1)
@@ -14,24 +13,19 @@ def patch(left, right, bottom, top):
     return [[left, bottom], [right, bottom], [right, top], [left, top]]
 
 
-def write_day(file, outlines):
-    """Shuffles the outlines and numbers them. Returns their labels, in the order they were given."""
-    labels = [f"{file[0]}{number}" for number in shuffler.sample(range(len(outlines)), len(outlines))]
-    contours = [{"level_cm": 50, "label": label, "vertices": vertices}
-                for label, vertices in zip(labels, outlines)]
+def numbered(prefix, outlines):
+    """Returns the outlines' labels in the order they were given, and their contours shuffled."""
+    labels = [f"{prefix}{number}" for number in shuffler.sample(range(len(outlines)), len(outlines))]
+    contours = [isopach.contour(label, vertices) for label, vertices in zip(labels, outlines)]
     shuffler.shuffle(contours)
-    with open(file, "w", encoding="utf-8") as out:
-        json.dump({"contours": contours}, out)
-    return labels
+    return labels, contours
 
 
 def compare(previous, current):
     """Returns each day's labels, and each entry's lines."""
-    old, new = write_day("previous.json", previous), write_day("new.json", current)
-    result = subprocess.run(
-        [os.environ["PROGRAM"], "previous.json", "new.json", "--tolerance", "0", "--match", "place",
-         "--from", "field@example.com", "--to", "geo@example.com", "--dry-run"],
-        capture_output=True, encoding="utf-8", timeout=10)
+    (old, old_contours), (new, new_contours) = numbered("p", previous), numbered("n", current)
+    isopach.write_days(old_contours, new_contours)
+    result = isopach.compare("--match", "place", "--dry-run", tolerance=0, timeout=10)
     assert result.returncode == 0, result.stderr[-2000:]
     if result.stdout == "No contour changed past the tolerance.\n":
         return old, new, []

@@ -33,7 +33,7 @@ digest = printed_by(command)
 assert digest == block_after("which prints this digest:"), digest
 
 digest = printed_by(command.rstrip() + " --match place")
-assert digest == block_after("the example above prints:"), digest
+assert digest == block_after("the first example prints:"), digest
 
 digest = printed_by(command.rstrip() + " --units m2")
 assert digest == block_after("the same command prints:"), digest

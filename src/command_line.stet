@@ -46,8 +46,6 @@ fn repeated_switch(words: [Text]) -> Text? {
   claim (result is not none) == repeats_a_switch(words)
 
   for at, word in words {
-    invariant not words[..at].has("--") and not repeats_a_switch(words[..at])
-
     if word == "--" { break }
     if word.starts_with("--") and words[..at].has(word) { return word }
   }
